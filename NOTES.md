@@ -1,0 +1,16 @@
+# Notes
+
+## Open questions
+- The spec names only the grade "hard". The other grade here is "easy", and there's none between.
+- "Erases as many as its solver can spare" is read as: no printed number can go without the solver
+  getting stuck. Erasing in another order might leave fewer numbers.
+- "Comparing overlapping lines" is read as: subtracting two numbers that share a row, a column or a
+  diagonal, so that the arrows on the shared line cancel out.
+
+## Rules that must always hold
+1. Every border box takes one arrow, and every arrow points through at least one square.
+2. Every printed number is exactly the count of arrows that point through it, including zeros.
+3. Only one set of arrows fits.
+4. A grid is graded hard only if the solver gets stuck when it considers one number at a time.
+5. No number is printed that the solver could spare.
+6. The key shows the arrows that fit, and highlights the numbers that give the first deduction.
