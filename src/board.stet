@@ -80,7 +80,7 @@ spec fn box_index(side: Int, box: Point) -> Int {
   if box.column == -1 { 2 * side + box.row } else { 3 * side + box.row }
 }
 
-fn box_at(side: Side, at: Int) -> Point {
+pub fn box_at(side: Side, at: Int) -> Point {
   if at < side {
     Point { row: -1, column: at }
   } else if at < 2 * side {
