@@ -1,0 +1,85 @@
+// A slow, plain reading of the spec for the tests to compare with. It walks along each arrow, and
+// calls none of the program's functions.
+import ./clues { Clue }
+
+// The squares that an arrow passes, each as a row and a column.
+pub type Trail = List<(Int, Int)>
+
+pub fn walk(side: Int, box: (Int, Int), step: (Int, Int)) -> Trail {
+  var trail = Trail(), row = box.0 + step.0, column = box.1 + step.1
+  while 0 <= row < side and 0 <= column < side {
+    trail.push((row, column))
+    row += step.0
+    column += step.1
+  }
+
+  trail
+}
+
+// For each box, the trail of each arrow that passes a square.
+fn trails(side: Int) -> List<List<Trail>> {
+  var found = List<List<Trail>>()
+  for along in 0..side {
+    for box in [(-1, along), (along, side), (side, along), (along, -1)] {
+      var own = List<Trail>()
+      for down in -1..=1 {
+        for right in -1..=1 { own.push(walk(side, box, (down, right))) }
+      }
+
+      found.push(own.filter(trail => not trail.is_empty()))
+    }
+  }
+
+  found
+}
+
+fn passes(trail: Trail, clue: Clue) -> Bool {
+  trail.has((Int(clue.square.row), Int(clue.square.column)))
+}
+
+// Whether the boxes can give this one number its count, if the others are ignored.
+fn can_meet(boxes: [List<Trail>], clue: Clue) -> Bool {
+  must = boxes.count(own => own.all(trail => passes(trail, clue)))
+  may = boxes.count(own => own.any(trail => passes(trail, clue)))
+  must <= clue.count <= may
+}
+
+fn with_only(boxes: [List<Trail>], at: Int, trail: Trail) -> List<List<Trail>> {
+  var tried = copy boxes
+  tried[at] = [trail]
+  tried
+}
+
+// Tries each arrow against each number, and drops it if the number then can't be met.
+fn prune(take boxes: List<List<Trail>>, printed: [Clue]) -> List<List<Trail>> {
+  var left = boxes
+  loop {
+    var dropped = false
+    for at in 0..left.size {
+      if left[at].size < 2 { continue }
+      kept = left[at].filter(trail => {
+        tried = with_only(left, at, trail)
+        printed.all(clue => can_meet(tried, clue))
+      })
+
+      if kept.size < left[at].size { dropped = true }
+      left[at] = kept
+    }
+
+    if not dropped { return left }
+  }
+}
+
+// Returns how many arrows are still possible after all that single numbers can show.
+pub fn left_by_single_numbers(side: Int, printed: [Clue]) -> Int {
+  prune(trails(side), printed).sum(own => own.size)
+}
+
+// Counts the sets of arrows that fit, by trial and error.
+pub fn count_answers(side: Int, printed: [Clue]) -> Int { search(trails(side), printed) }
+
+fn search(boxes: [List<Trail>], printed: [Clue]) -> Int {
+  if not printed.all(clue => can_meet(boxes, clue)) { return 0 }
+  at = boxes.find_where(own => own.size > 1) else return 1
+  boxes[at].sum(trail => search(with_only(boxes, at, trail), printed))
+}

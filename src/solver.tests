@@ -1,0 +1,53 @@
+import random
+import ./board { Direction, Point }
+import ./model
+import ./sketch
+
+type SmallSide = Int where 2 <= it <= 5
+
+fn directions_at(choices: Choices, box: Point) -> List<Direction> {
+  choices.flat_map(arrows => arrows.filter(arrow => arrow.box == box)).map(arrow => arrow.direction)
+}
+
+// Returns most of the numbers of some random arrows.
+fn random_numbers(side: Side, seed: u32) -> List<Clue> {
+  var rng = random.new(seed)
+  answer = all_choices(side).map(arrows => arrows[rng.below(arrows.size)])
+  clues.count_all(side, answer).filter(_ => rng.chance(0.8))
+}
+
+test "a zero turns every arrow away" {
+  left = deduce(3, sketch.numbers(".../.0./..."))
+  expect directions_at(left, Point { row: -1, column: 1 }) == [:south_east, :south_west]
+  expect directions_at(left, Point { row: -1, column: 0 }) == [:south_east, :south]
+}
+
+test "a number that needs every box that can reach it gets them all" {
+  left = deduce(3, sketch.numbers("6../.../..."))
+  expect directions_at(left, Point { row: -1, column: 1 }) == [:south_west]
+  expect directions_at(left, Point { row: 3, column: 0 }) == [:north]
+}
+
+test "one number leads to the next, until the grid is solved" {
+  printed = sketch.numbers("6./.2")
+  expect model.count_answers(2, printed) == 1
+  expect solves(2, printed)
+}
+
+test "the solver doesn't choose between two answers" {
+  printed = sketch.numbers("33/33")
+  expect model.count_answers(2, printed) > 1
+  expect not solves(2, printed)
+}
+
+test "numbers that contradict each other aren't solved" {
+  printed = sketch.numbers("60/..")
+  expect model.count_answers(2, printed) == 0
+  expect not solves(2, printed)
+}
+
+test "the solver finds all that single numbers can show" (side: SmallSide, seed: u32) {
+  printed = random_numbers(side, seed)
+  expect deduce(side, printed).sum(arrows => arrows.size)
+    == model.left_by_single_numbers(side, printed)
+}
