@@ -52,6 +52,17 @@ pub fn Arrow.points_through(self, point: Point) -> Bool {
   distance > 0 and down == distance * @direction.down and right == distance * @direction.right
 }
 
+pub type Line = row | column | diagonal
+
+// Returns the line that two different squares are both on, if there is one.
+pub fn shared_line(first: Point, second: Point) -> Line? {
+  down = second.row - first.row
+  right = second.column - first.column
+  if down == 0 { return :row }
+  if right == 0 { return :column }
+  if down.abs() == right.abs() { :diagonal } else { none }
+}
+
 // Returns the squares in reading order.
 pub fn squares(side: Side) -> List<Point> {
   claim every point in result { is_square(side, point) }

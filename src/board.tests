@@ -30,3 +30,12 @@ test "a grid has each square once" {
   side: Side = each(2..=7)
   expect Set.of(squares(side)).size == side * side
 }
+
+test "two squares share a row, a column, a diagonal or nothing" {
+  square = Point { row: 2, column: 2 }
+  expect shared_line(square, Point { row: 2, column: 0 }) == :row
+  expect shared_line(square, Point { row: 5, column: 2 }) == :column
+  expect shared_line(square, Point { row: 0, column: 0 }) == :diagonal
+  expect shared_line(square, Point { row: 3, column: 1 }) == :diagonal
+  expect shared_line(square, Point { row: 3, column: 4 }) is none
+}

@@ -8,19 +8,27 @@ pub type Choices = List<List<Arrow>>
 
 // The numbers that one deduction looks at. Evidence gives each arrow a weight, and the weights of
 // an answer's arrows have to add up to its target.
-pub type Evidence = one(Clue)
+// Two numbers are compared by subtracting them, so an arrow that points through both weighs
+// nothing.
+pub type Evidence = one(Clue) | pair(Clue, Clue)
+
+// `comparing` adds pairs of numbers that share a line, once single numbers are no more help.
+pub type Method = one_at_a_time | comparing
 
 type Weight = Int where -1 <= it <= 1
 
 fn Evidence.weight(self, arrow: Arrow) -> Weight {
   match self {
     :one(clue) => Int(arrow.points_through(clue.square))
+    :pair(first, second) =>
+      Int(arrow.points_through(first.square)) - Int(arrow.points_through(second.square))
   }
 }
 
 fn Evidence.target(self) -> Int {
   match self {
     :one(clue) => clue.count
+    :pair(first, second) => first.count - second.count
   }
 }
 
@@ -106,8 +114,27 @@ fn singles(printed: [Clue]) -> List<Evidence> {
   printed.map(clue => Evidence.one(clue))
 }
 
+fn pairs(printed: [Clue]) -> List<Evidence> {
+  claim every answer: List<Arrow> {
+    if every clue in printed { is_exact(clue, answer) } {
+      every evidence in result { evidence.holds(answer) }
+    }
+  }
+
+  var found = List<Evidence>()
+  for at, first in printed {
+    for second in printed[at + 1..] {
+      if board.shared_line(first.square, second.square) is not none {
+        found.push(:pair(first, second))
+      }
+    }
+  }
+
+  found
+}
+
 // Returns the arrows that are left when the solver can go no further.
-pub fn deduce(side: Side, printed: [Clue]) -> Choices {
+pub fn deduce(side: Side, printed: [Clue], method: Method) -> Choices {
   // No arrow of any answer is ever ruled out.
   claim every answer: List<Arrow> {
     if fits(side, printed, answer) { allows(result, answer) }
@@ -115,12 +142,16 @@ pub fn deduce(side: Side, printed: [Clue]) -> Choices {
 
   var choices = all_choices(side)
   exhaust(edit choices, singles(printed))
+  if method is :comparing and not is_settled(choices) {
+    exhaust(edit choices, singles(printed) + pairs(printed))
+  }
+
   choices
 }
 
 pub fn is_settled(choices: [List<Arrow>]) -> Bool { choices.all(arrows => arrows.size == 1) }
 
-pub fn solves(side: Side, printed: [Clue]) -> Bool {
+pub fn solves(side: Side, printed: [Clue], method: Method) -> Bool {
   // If the solver finishes, there aren't two answers.
   claim if result {
     every first: List<Arrow> {
@@ -130,5 +161,5 @@ pub fn solves(side: Side, printed: [Clue]) -> Bool {
     }
   }
 
-  is_settled(deduce(side, printed))
+  is_settled(deduce(side, printed, method))
 }

@@ -17,13 +17,13 @@ fn random_numbers(side: Side, seed: u32) -> List<Clue> {
 }
 
 test "a zero turns every arrow away" {
-  left = deduce(3, sketch.numbers(".../.0./..."))
+  left = deduce(3, sketch.numbers(".../.0./..."), :one_at_a_time)
   expect directions_at(left, Point { row: -1, column: 1 }) == [:south_east, :south_west]
   expect directions_at(left, Point { row: -1, column: 0 }) == [:south_east, :south]
 }
 
 test "a number that needs every box that can reach it gets them all" {
-  left = deduce(3, sketch.numbers("6../.../..."))
+  left = deduce(3, sketch.numbers("6../.../..."), :one_at_a_time)
   expect directions_at(left, Point { row: -1, column: 1 }) == [:south_west]
   expect directions_at(left, Point { row: 3, column: 0 }) == [:north]
 }
@@ -31,23 +31,39 @@ test "a number that needs every box that can reach it gets them all" {
 test "one number leads to the next, until the grid is solved" {
   printed = sketch.numbers("6./.2")
   expect model.count_answers(2, printed) == 1
-  expect solves(2, printed)
+  expect solves(2, printed, :one_at_a_time)
 }
 
 test "the solver doesn't choose between two answers" {
   printed = sketch.numbers("33/33")
   expect model.count_answers(2, printed) > 1
-  expect not solves(2, printed)
+  expect not solves(2, printed, each(Method.all))
 }
 
 test "numbers that contradict each other aren't solved" {
   printed = sketch.numbers("60/..")
   expect model.count_answers(2, printed) == 0
-  expect not solves(2, printed)
+  expect not solves(2, printed, each(Method.all))
 }
 
 test "the solver finds all that single numbers can show" (side: SmallSide, seed: u32) {
   printed = random_numbers(side, seed)
-  expect deduce(side, printed).sum(arrows => arrows.size)
+  expect deduce(side, printed, :one_at_a_time).sum(arrows => arrows.size)
     == model.left_by_single_numbers(side, printed)
+}
+
+test "comparing two numbers in a row shows what neither does alone" {
+  // The 7 needs six more than the 1, and only six boxes can reach it from outside the row.
+  printed = sketch.numbers("...../...../.7..1/...../.....")
+  expect deduce(5, printed, :one_at_a_time) == all_choices(5)
+
+  left = deduce(5, printed, :comparing)
+  expect directions_at(left, Point { row: -1, column: 1 }) == [:south]
+  expect directions_at(left, Point { row: -1, column: 4 }) == [:south_west]
+  expect directions_at(left, Point { row: 2, column: -1 }) == [:north_east, :east, :south_east]
+}
+
+test "a grid that the solver finishes has one answer by trial and error" (seed: u32) {
+  printed = random_numbers(3, seed)
+  if solves(3, printed, :comparing) { expect model.count_answers(3, printed) == 1 }
 }
