@@ -18,6 +18,14 @@ pub spec fn fits(side: Side, clues: [Clue], arrows: [Arrow]) -> Bool {
   fills_border(side, arrows) and every clue in clues { is_exact(clue, arrows) }
 }
 
+pub spec fn is_unambiguous(side: Side, clues: [Clue]) -> Bool {
+  every first: List<Arrow> {
+    every second: List<Arrow> {
+      if fits(side, clues, first) and fits(side, clues, second) { first == second }
+    }
+  }
+}
+
 // Returns a number for every square, in reading order.
 pub fn count_all(side: Side, arrows: [Arrow]) -> List<Clue> {
   claim every clue in result {

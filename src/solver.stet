@@ -66,6 +66,10 @@ fn Evidence.span(self, arrows: [Arrow]) -> Span {
 // if there was one.
 fn narrow(edit choices: Choices, evidence: Evidence) -> Bool {
   claim every answer: List<Arrow> {
+    if allows(choices, answer) { allows(old choices, answer) }
+  }
+
+  claim every answer: List<Arrow> {
     if allows(old choices, answer) and evidence.holds(answer) { allows(choices, answer) }
   }
 
@@ -89,6 +93,10 @@ fn narrow(edit choices: Choices, evidence: Evidence) -> Bool {
 
 // Goes through the evidence until none of it rules out anything more.
 fn exhaust(edit choices: Choices, all_evidence: [Evidence]) {
+  claim every answer: List<Arrow> {
+    if allows(choices, answer) { allows(old choices, answer) }
+  }
+
   claim every answer: List<Arrow> {
     if allows(old choices, answer) and every evidence in all_evidence { evidence.holds(answer) } {
       allows(choices, answer)
@@ -152,14 +160,7 @@ pub fn deduce(side: Side, printed: [Clue], method: Method) -> Choices {
 pub fn is_settled(choices: [List<Arrow>]) -> Bool { choices.all(arrows => arrows.size == 1) }
 
 pub fn solves(side: Side, printed: [Clue], method: Method) -> Bool {
-  // If the solver finishes, there aren't two answers.
-  claim if result {
-    every first: List<Arrow> {
-      every second: List<Arrow> {
-        if fits(side, printed, first) and fits(side, printed, second) { first == second }
-      }
-    }
-  }
+  claim if result { clues.is_unambiguous(side, printed) }
 
   is_settled(deduce(side, printed, method))
 }

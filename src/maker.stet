@@ -1,0 +1,79 @@
+// Makes a puzzle: chooses the arrows, computes the counts and erases those that can be spared.
+import random { Rng }
+import ./board { Arrow, Side }
+import ./clues { Clue, fits, is_unambiguous }
+import ./solver { Choices, Method }
+
+pub table Grade | method: Method {
+  easy          | :one_at_a_time
+  hard          | :comparing
+}
+
+pub type Puzzle {
+  pub readonly side: Side,
+  pub readonly grade: Grade,
+  pub readonly printed: List<Clue>,
+  pub readonly answer: List<Arrow>,
+}
+  // Every box has an arrow that points through a square, and every printed count is exact.
+  claim fits(@side, @printed, @answer)
+  claim every clue in @printed { board.is_square(@side, clue.square) }
+  // No other set of arrows fits.
+  claim every other: List<Arrow> {
+    if fits(@side, @printed, other) { other == @answer }
+  }
+
+pub fn make(side: Side, grade: Grade, seed: u64) -> Puzzle {
+  claim result.side == side and result.grade == grade
+  claim if grade is :hard { not solver.solves(side, result.printed, :one_at_a_time) }
+
+  var rng = random.new(seed)
+  loop {
+    answer = choose_arrows(side, grade.method, edit rng)
+    printed = erase_spare(side, clues.count_all(side, answer), grade.method, edit rng)
+    if grade is :easy or not solver.solves(side, printed, :one_at_a_time) {
+      return Puzzle { side, grade, printed, answer }
+    }
+  }
+}
+
+// Returns arrows that the solver can find again from their counts. Random ones seldom do, so each
+// round draws again from what the solver had left. The next round can then repeat nearly all of its
+// deductions, and may get further.
+fn choose_arrows(side: Side, method: Method, edit rng: Rng) -> List<Arrow> {
+  claim clues.fills_border(side, result)
+  claim is_unambiguous(side, clues.count_all(side, result))
+
+  var choices = solver.all_choices(side)
+  loop {
+    invariant every arrows: List<Arrow> {
+      if solver.allows(choices, arrows) { clues.fills_border(side, arrows) }
+    }
+
+    drawn = draw(choices, edit rng)
+    choices = solver.deduce(side, clues.count_all(side, drawn), method)
+    if solver.is_settled(choices) { return drawn }
+  }
+}
+
+fn draw(choices: Choices, edit rng: Rng) -> List<Arrow> {
+  claim solver.allows(choices, result)
+
+  choices.map(arrows => arrows[rng.below(arrows.size)])
+}
+
+// Tries to erase each number once. One pass is enough, because a number that's needed now is still
+// needed when there are fewer.
+fn erase_spare(side: Side, all: [Clue], method: Method, edit rng: Rng) -> List<Clue> {
+  claim every clue in result { all.has(clue) }
+  claim if is_unambiguous(side, all) { is_unambiguous(side, result) }
+
+  var order = copy all, kept = copy all
+  rng.shuffle(edit order)
+  for candidate in order {
+    fewer = kept.filter(clue => clue != candidate)
+    if solver.solves(side, fewer, method) { kept = fewer }
+  }
+
+  kept
+}

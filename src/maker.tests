@@ -1,0 +1,37 @@
+import ./model
+
+type SmallSide = Int where 2 <= it <= 5
+
+test "trial and error finds just one answer" (side: SmallSide, grade: Grade, seed: u64) {
+  expect model.count_answers(side, make(side, grade, seed).printed) == 1
+}
+
+test "single numbers settle every box of an easy grid, and never of a hard one" (
+  side: SmallSide,
+  grade: Grade,
+  seed: u64,
+) {
+  left = model.left_by_single_numbers(side, make(side, grade, seed).printed)
+  match grade {
+    :easy => expect left == 4 * side
+    :hard => expect left > 4 * side
+  }
+}
+
+test "the solver finishes the puzzle, and can spare none of its numbers" (
+  side: SmallSide,
+  grade: Grade,
+  seed: u64,
+) {
+  puzzle = make(side, grade, seed)
+  expect solver.deduce(side, puzzle.printed, grade.method).flat_map(arrows => arrows)
+    == puzzle.answer
+  for erased in puzzle.printed {
+    expect not solver.solves(side, puzzle.printed.filter(clue => clue != erased), grade.method)
+  }
+}
+
+test "a seed repeats its puzzle, and other seeds give others" {
+  expect make(5, :hard, 7) == make(5, :hard, 7)
+  expect Set.of([1, 2, 3, 4, 5].map(seed => make(5, :hard, u64(seed)).answer)).size == 5
+}
