@@ -12,6 +12,7 @@ pub table Grade | method: Method {
 pub type Puzzle {
   pub readonly side: Side,
   pub readonly grade: Grade,
+  pub readonly seed: u64,
   pub readonly printed: List<Clue>,
   pub readonly answer: List<Arrow>,
 }
@@ -32,7 +33,7 @@ pub fn make(side: Side, grade: Grade, seed: u64) -> Puzzle {
     answer = choose_arrows(side, grade.method, edit rng)
     printed = erase_spare(side, clues.count_all(side, answer), grade.method, edit rng)
     if grade is :easy or not solver.solves(side, printed, :one_at_a_time) {
-      return Puzzle { side, grade, printed, answer }
+      return Puzzle { side, grade, seed, printed, answer }
     }
   }
 }

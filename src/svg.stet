@@ -1,0 +1,96 @@
+// Draws a puzzle as an SVG page.
+import markup
+import ./board { Point }
+import ./maker { Puzzle }
+
+// The page is the same for every size of grid, and the board is scaled to fit it.
+const page_width = 640
+const page_height = 780
+const board_left = 40
+const board_top = 100
+const board_width = page_width - 2 * board_left
+
+// The width of a square or a box, before the board is scaled.
+const cell = 100
+
+const ink = "#1d2433"
+const box_fill = "#eef2f7"
+const rule = "#8b96a8"
+
+const instructions: List<Text> = [
+  "Draw one arrow in every border box, aimed straight or diagonally into the grid.",
+  "Each number tells how many arrows point through its square.",
+  "Every arrow points through at least one square.",
+]
+
+pub fn puzzle_page(puzzle: Puzzle) -> Text {
+  page(
+    "Arrows Around the Edge",
+    puzzle,
+    [boxes(puzzle), grid(puzzle), numbers(puzzle)],
+    instructions,
+  )
+}
+
+fn page(title: Str, puzzle: Puzzle, layers: [Html], caption: [Text]) -> Text {
+  scale = (F64(board_width) / F64((puzzle.side + 2) * cell)).to_fixed(6)
+  middle = page_width / 2
+  var lines = List<Html>()
+  for at, line in caption {
+    lines.push("<text x='{middle}' y='{board_top + board_width + 42 + 22 * at}'>{line}</text>\n")
+  }
+
+  picture: Html = """
+    <svg xmlns='http://www.w3.org/2000/svg' width='{page_width}' height='{page_height}' viewBox='0 0 {page_width} {page_height}' font-family='Helvetica, Arial, sans-serif' text-anchor='middle' fill='{ink}'>
+    <rect width='{page_width}' height='{page_height}' fill='white'/>
+    <text x='{middle}' y='50' font-size='28' font-weight='bold'>{title}</text>
+    <text x='{middle}' y='77' font-size='15'>{puzzle.side} × {puzzle.side} · {puzzle.grade.name} · no. {puzzle.seed}</text>
+    <g transform='translate({board_left} {board_top}) scale({scale})'>
+    {Html.join(layers)}</g>
+    <g id='caption' font-size='15'>
+    {lines}</g>
+    </svg>
+
+    """
+  picture.xml()
+}
+
+// Returns the middle of a square or a box, as x and y.
+fn center(point: Point) -> (Int, Int) {
+  ((point.column + 1) * cell + cell / 2, (point.row + 1) * cell + cell / 2)
+}
+
+fn boxes(puzzle: Puzzle) -> Html {
+  shapes = board.boxes(puzzle.side).map(box_shape)
+  "<g id='boxes' fill='{box_fill}' stroke='{rule}' stroke-width='2'>\n{shapes}</g>\n"
+}
+
+fn box_shape(box: Point) -> Html {
+  (x, y) = center(box)
+  "<rect x='{x - 42}' y='{y - 42}' width='84' height='84' rx='12'/>\n"
+}
+
+fn grid(puzzle: Puzzle) -> Html {
+  width = puzzle.side * cell
+  var lines = List<Html>()
+  for at in 2..=puzzle.side {
+    lines.push("<path d='M{at * cell} {cell}v{width}M{cell} {at * cell}h{width}'/>\n")
+  }
+
+  """
+    <g id='grid' fill='none' stroke='{rule}' stroke-width='2'>
+    {lines}<rect x='{cell}' y='{cell}' width='{width}' height='{width}' stroke='{ink}' stroke-width='5'/>
+    </g>
+
+    """
+}
+
+fn numbers(puzzle: Puzzle) -> Html {
+  var labels = List<Html>()
+  for clue in puzzle.printed {
+    (x, y) = center(clue.square)
+    labels.push("<text x='{x}' y='{y}' dy='19'>{clue.count}</text>\n")
+  }
+
+  "<g id='numbers' font-size='54'>\n{labels}</g>\n"
+}
