@@ -164,3 +164,44 @@ pub fn solves(side: Side, printed: [Clue], method: Method) -> Bool {
 
   is_settled(deduce(side, printed, method))
 }
+
+pub data Deduction { evidence: Evidence, ruled_out: List<Arrow> }
+
+pub fn Evidence.numbers(self) -> List<Clue> {
+  match self {
+    :one(clue) => [clue]
+    :pair(first, second) => [first, second]
+  }
+}
+
+// Returns the solver's first step on an empty border, or none if it can't begin.
+pub fn first_deduction(side: Side, printed: [Clue]) -> Deduction? {
+  // The step is right: no answer has an arrow that it rules out.
+  claim if result is some(step) {
+    every answer: List<Arrow> {
+      if fits(side, printed, answer) {
+        every arrow in step.ruled_out { not answer.has(arrow) }
+      }
+    }
+  }
+
+  start = all_choices(side)
+  for evidence in singles(printed) + pairs(printed) {
+    var left = copy start
+    if narrow(edit left, evidence) {
+      return Deduction { evidence, ruled_out: missing_from(left, start) }
+    }
+  }
+
+  none
+}
+
+fn missing_from(left: Choices, start: Choices) -> List<Arrow> {
+  claim every answer: List<Arrow> {
+    if allows(left, answer) {
+      every arrow in result { not answer.has(arrow) }
+    }
+  }
+
+  start.flat_map(arrows => arrows).filter(arrow => not left.any(kept => kept.has(arrow)))
+}

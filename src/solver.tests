@@ -67,3 +67,20 @@ test "a grid that the solver finishes has one answer by trial and error" (seed: 
   printed = random_numbers(3, seed)
   if solves(3, printed, :comparing) { expect model.count_answers(3, printed) == 1 }
 }
+
+test "the first deduction uses one number if it can, and the first in reading order" {
+  step = first_deduction(5, sketch.numbers(".3.../...../.7..1/..0../...0.")) else panic("stuck")
+  expect step.evidence.numbers() == sketch.numbers("///..0")
+  expect step.ruled_out.size == 8
+  expect step.ruled_out.all(arrow => arrow.points_through(Point { row: 3, column: 2 }))
+}
+
+test "the first deduction compares two numbers if no single one helps" {
+  step = first_deduction(5, sketch.numbers(".3.../...../.7..1")) else panic("stuck")
+  expect step.evidence.numbers() == sketch.numbers("//.7..1")
+  expect step.ruled_out.has(Arrow { box: Point { row: -1, column: 4 }, direction: :south })
+}
+
+test "numbers that show nothing give no first deduction" {
+  expect first_deduction(5, sketch.numbers(".3.../...../.4..3")) is none
+}
