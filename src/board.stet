@@ -9,15 +9,15 @@ pub type Side = Int where 2 <= it <= max_side
 type Coordinate = Int where -1 <= it <= max_side
 pub data Point { row: Coordinate, column: Coordinate }
 
-pub table Direction | down: Int | right: Int {
-  north             | -1        | 0
-  north_east        | -1        | 1
-  east              | 0         | 1
-  south_east        | 1         | 1
-  south             | 1         | 0
-  south_west        | 1         | -1
-  west              | 0         | -1
-  north_west        | -1        | -1
+pub table Direction | down: Int | right: Int | degrees: Int {
+  north             | -1        | 0          | 0
+  north_east        | -1        | 1          | 45
+  east              | 0         | 1          | 90
+  south_east        | 1         | 1          | 135
+  south             | 1         | 0          | 180
+  south_west        | 1         | -1         | 225
+  west              | 0         | -1         | 270
+  north_west        | -1        | -1         | 315
 }
 
 pub data Arrow { box: Point, direction: Direction }

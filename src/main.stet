@@ -4,7 +4,7 @@ import ./board { Side }
 import ./maker { Grade }
 import ./svg
 
-// Makes an arrows puzzle, saves it as SVG, and prints the file's name.
+// Makes an arrows puzzle, saves it and its key as SVG, and prints the two files' names.
 data Options {
   size: Side = 6,        // squares along each side of the grid
   grade: Grade = :hard,  // a hard grid can't be solved one number at a time
@@ -25,9 +25,12 @@ fn run(options: Options) {
 
   seed = options.seed else u64(Random.below(random_seeds))
   puzzle = maker.make(options.size, options.grade, seed)
-  name = "arrows-{options.size}-{options.grade.name}-{seed}.svg"
-  io.save("{folder}/{name}", svg.puzzle_page(puzzle))
-  Console.print(name)
+  stem = "arrows-{options.size}-{options.grade.name}-{seed}"
+
+  // The key goes first, so that a run that's cut short never leaves a puzzle without its key.
+  io.save("{folder}/{stem}-key.svg", svg.key_page(puzzle))
+  io.save("{folder}/{stem}.svg", svg.puzzle_page(puzzle))
+  Console.print("{stem}.svg\n{stem}-key.svg")
 }
 
 fn main() -> u8 {

@@ -2,15 +2,21 @@
 import server/scenarios { CommandResult, read_file, run_command }
 
 fn with_tool(scene: fn()) {
-  scenarios.run(main, autostart: false, files: [("taken", "")], scene)
+  scenarios.run(
+    main,
+    autostart: false,
+    files: [("taken", ""), ("arrows-3-hard-1-key.svg/inside", "")],
+    scene,
+  )
 }
 
 test "the options choose the puzzle and where it's saved" with scenarios {
   with_tool(() => {
     expect run_command("--size 4 --grade easy --seed 9 --out may/week1")
-      == CommandResult { stdout: "arrows-4-easy-9.svg\n" }
+      == CommandResult { stdout: "arrows-4-easy-9.svg\narrows-4-easy-9-key.svg\n" }
     puzzle = maker.make(4, :easy, 9)
     expect read_file("may/week1/arrows-4-easy-9.svg") == svg.puzzle_page(puzzle)
+    expect read_file("may/week1/arrows-4-easy-9-key.svg") == svg.key_page(puzzle)
   })
 }
 
@@ -40,5 +46,13 @@ test "a folder that can't be made exits with 1" with scenarios {
   with_tool(() => {
     expect run_command("--out taken/may")
       == CommandResult { exit_code: 1, stderr: "arrows: \"taken/may\": it isn't a folder\n" }
+  })
+}
+
+test "a puzzle isn't saved if its key can't be" with scenarios {
+  with_tool(() => {
+    result = run_command("--size 3 --seed 1")
+    expect result.exit_code == 1 and result.stdout == ""
+    expect read_file("arrows-3-hard-1.svg") is none
   })
 }

@@ -16,24 +16,28 @@ pub fn walk(side: Int, box: (Int, Int), step: (Int, Int)) -> Trail {
   trail
 }
 
-// For each box, the trail of each arrow that passes a square.
-fn trails(side: Int) -> List<List<Trail>> {
-  var found = List<List<Trail>>()
+fn border(side: Int) -> List<(Int, Int)> {
+  var found = List<(Int, Int)>()
   for along in 0..side {
-    for box in [(-1, along), (along, side), (side, along), (along, -1)] {
-      var own = List<Trail>()
-      for down in -1..=1 {
-        for right in -1..=1 { own.push(walk(side, box, (down, right))) }
-      }
-
-      found.push(own.filter(trail => not trail.is_empty()))
-    }
+    found.extend([(-1, along), (along, side), (side, along), (along, -1)])
   }
 
   found
 }
 
-fn passes(trail: Trail, clue: Clue) -> Bool {
+// For each box, the trail of each arrow that passes a square.
+fn trails(side: Int) -> List<List<Trail>> {
+  border(side).map(box => {
+    var own = List<Trail>()
+    for down in -1..=1 {
+      for right in -1..=1 { own.push(walk(side, box, (down, right))) }
+    }
+
+    own.filter(trail => not trail.is_empty())
+  })
+}
+
+pub fn passes(trail: Trail, clue: Clue) -> Bool {
   trail.has((Int(clue.square.row), Int(clue.square.column)))
 }
 
@@ -82,4 +86,23 @@ fn search(boxes: [List<Trail>], printed: [Clue]) -> Int {
   if not printed.all(clue => can_meet(boxes, clue)) { return 0 }
   at = boxes.find_where(own => own.size > 1) else return 1
   boxes[at].sum(trail => search(with_only(boxes, at, trail), printed))
+}
+
+// Whether some set of arrows has this one and fits these few numbers. It works out every list of
+// counts that the boxes can give them.
+pub fn can_take(side: Int, box: (Int, Int), step: (Int, Int), printed: [Clue]) -> Bool {
+  at = border(side).find(box) else panic("not a box")
+  var reached = Set.of([List.filled(printed.size, 0)])
+  for own in with_only(trails(side), at, walk(side, box, step)) {
+    var next = Set<List<Int>>()
+    for counts in reached {
+      for trail in own {
+        next.add(List.filled_by(printed.size, i => counts[i] + Int(passes(trail, printed[i]))))
+      }
+    }
+
+    reached = next
+  }
+
+  reached.has(printed.map(clue => Int(clue.count)))
 }

@@ -27,3 +27,37 @@ pub fn numbers(page: Str) -> List<Clue> {
   group(page, "numbers")
     .map(label => Clue { square: position(label), count: number(between(label, ">", "<")) })
 }
+
+pub fn highlighted(page: Str) -> List<Point> {
+  group(page, "highlights")
+    .map(disc => point_at(between(disc, "cx='", "'"), between(disc, "cy='", "'")))
+}
+
+// A mark in a box, and the step to the next square in its direction, each as a row and a column.
+pub data Aim { box: (Int, Int), step: (Int, Int) }
+
+fn translation(element: Str) -> (Int, Int) {
+  offsets = between(element, "translate(", ")").words().map(number)
+  (offsets[0], offsets[1])
+}
+
+// An arrow's outline points up, and SVG turns it clockwise.
+pub fn arrows(page: Str) -> List<Aim> {
+  group(page, "arrows").map(shape => {
+    (x, y) = translation(shape)
+    angle = F64(number(between(shape, "rotate(", ")"))).to_radians()
+    step = ((-angle.cos()).round().to_int_clamped(-1, 1), angle.sin().round().to_int_clamped(-1, 1))
+    Aim { box: (y / 100 - 1, x / 100 - 1), step }
+  })
+}
+
+pub fn crosses(page: Str) -> List<Aim> {
+  group(page, "crosses").map(shape => {
+    (x, y) = translation(shape)
+    Aim { box: (y / 100 - 1, x / 100 - 1), step: ((y % 100 - 50).sign(), (x % 100 - 50).sign()) }
+  })
+}
+
+pub fn caption(page: Str) -> Text {
+  group(page, "caption").map(line => between(line, ">", "<")).join(" ")
+}

@@ -1,7 +1,8 @@
-// Draws a puzzle as an SVG page.
+// Draws a puzzle and its key as SVG pages.
 import markup
-import ./board { Point }
+import ./board { Arrow, Point }
 import ./maker { Puzzle }
+import ./solver { Evidence }
 
 // The page is the same for every size of grid, and the board is scaled to fit it.
 const page_width = 640
@@ -16,6 +17,9 @@ const cell = 100
 const ink = "#1d2433"
 const box_fill = "#eef2f7"
 const rule = "#8b96a8"
+const arrow_ink = "#17508f"
+const highlight_fill = "#ffe27a"
+const highlight_ink = "#b5381f"
 
 const instructions: List<Text> = [
   "Draw one arrow in every border box, aimed straight or diagonally into the grid.",
@@ -30,6 +34,43 @@ pub fn puzzle_page(puzzle: Puzzle) -> Text {
     [boxes(puzzle), grid(puzzle), numbers(puzzle)],
     instructions,
   )
+}
+
+pub fn key_page(puzzle: Puzzle) -> Text {
+  first = solver.first_deduction(puzzle.side, puzzle.printed)
+    else panic("the solver finished this puzzle, so it made a first deduction")
+  layers = [
+    boxes(puzzle),
+    grid(puzzle),
+    highlights(first.evidence),
+    numbers(puzzle),
+    arrows(puzzle.answer),
+    crosses(first.ruled_out),
+  ]
+  page(
+    "Arrows Around the Edge: Key",
+    puzzle,
+    layers,
+    explain(first.evidence) + ["That rules out each direction marked ×."],
+  )
+}
+
+// With the border still empty, a single number only helps if it's zero or as high as it can be.
+fn explain(evidence: Evidence) -> List<Text> {
+  match evidence {
+    :one(clue) if clue.count == 0 => ["Start with the circled 0. No arrow may point through it."]
+    :one(clue) => [
+      "Start with the circled {clue.count}. Only {clue.count} boxes can point at it, so they all must.",
+    ]
+    :pair(first, second) => {
+      line = board.shared_line(first.square, second.square) else panic("a pair shares a line")
+      gap = (first.count - second.count).abs()
+      [
+        "Start with the circled {first.count} and {second.count}. An arrow along their {line.name} counts for both,",
+        "so their other lines have to make up the difference of {gap}.",
+      ]
+    }
+  }
 }
 
 fn page(title: Str, puzzle: Puzzle, layers: [Html], caption: [Text]) -> Text {
@@ -93,4 +134,39 @@ fn numbers(puzzle: Puzzle) -> Html {
   }
 
   "<g id='numbers' font-size='54'>\n{labels}</g>\n"
+}
+
+// The ring keeps a highlight visible in black and white.
+fn highlights(evidence: Evidence) -> Html {
+  var discs = List<Html>()
+  for clue in evidence.numbers() {
+    (x, y) = center(clue.square)
+    discs.push("<circle cx='{x}' cy='{y}' r='39'/>\n")
+  }
+
+  "<g id='highlights' fill='{highlight_fill}' stroke='{highlight_ink}' stroke-width='3'>\n{discs}</g>\n"
+}
+
+fn arrows(answer: [Arrow]) -> Html {
+  shapes = answer.map(arrow_shape)
+  "<g id='arrows' fill='{arrow_ink}'>\n{shapes}</g>\n"
+}
+
+// The outline points north, and is then turned.
+fn arrow_shape(arrow: Arrow) -> Html {
+  (x, y) = center(arrow.box)
+  "<path transform='translate({x} {y}) rotate({arrow.direction.degrees})' d='M0 -32L15 -6L4 -10V30H-4V-10L-15 -6Z'/>\n"
+}
+
+// Each cross is inside its box, at the side or the corner that the arrow would have left by.
+fn crosses(ruled_out: [Arrow]) -> Html {
+  var shapes = List<Html>()
+  for arrow in ruled_out {
+    (x, y) = center(arrow.box)
+    shapes.push(
+      "<path transform='translate({x + 30 * arrow.direction.right} {y + 30 * arrow.direction.down})' d='M-6 -6L6 6M-6 6L6 -6'/>\n"
+    )
+  }
+
+  "<g id='crosses' stroke='{highlight_ink}' stroke-width='3.5' stroke-linecap='round'>\n{shapes}</g>\n"
 }

@@ -9,3 +9,4 @@ grep -q '6 × 6 · hard · no. 1' arrows-6-hard-1.svg
 # A seed gives the same page on each run.
 "$PROGRAM" --seed 1 --out again > /dev/null
 cmp arrows-6-hard-1.svg again/arrows-6-hard-1.svg
+cmp arrows-6-hard-1-key.svg again/arrows-6-hard-1-key.svg
