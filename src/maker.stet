@@ -71,6 +71,9 @@ fn erase_spare(side: Side, all: [Clue], method: Method, edit rng: Rng) -> List<C
 
   var order = copy all, kept = copy all
   rng.shuffle(edit order)
+
+  // Zeros are so useful that nearly every puzzle would open with one, unless they're tried first.
+  order.sort_by(clue => clue.count != 0)
   for candidate in order {
     fewer = kept.filter(clue => clue != candidate)
     if solver.solves(side, fewer, method) { kept = fewer }

@@ -35,3 +35,16 @@ test "a seed repeats its puzzle, and other seeds give others" {
   expect make(5, :hard, 7) == make(5, :hard, 7)
   expect Set.of([1, 2, 3, 4, 5].map(seed => make(5, :hard, u64(seed)).answer)).size == 5
 }
+
+test "hard puzzles open in different ways" {
+  var zeros = 0, comparisons = 0
+  for seed in 0..20 {
+    first = solver.first_deduction(5, make(5, :hard, u64(seed)).printed) else panic("stuck")
+    match first.evidence {
+      :one(clue) => zeros += Int(clue.count == 0)
+      :pair(_, _) => comparisons += 1
+    }
+  }
+
+  expect zeros >= 5 and comparisons >= 5
+}
