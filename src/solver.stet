@@ -79,6 +79,7 @@ fn narrow(edit choices: Choices, evidence: Evidence) -> Bool {
 
   var progressed = false
   for at, span in spans {
+    if span.most - span.least <= min(room_above, room_below) { continue }
     had = choices[at].size
     choices[at].retain(arrow => {
       weight = evidence.weight(arrow)
@@ -141,6 +142,14 @@ fn pairs(printed: [Clue]) -> List<Evidence> {
   found
 }
 
+// Whether it's known of every box if its arrow points through this number.
+fn is_finished(choices: Choices, clue: Clue) -> Bool {
+  choices.all(arrows => {
+    span = Evidence.one(clue).span(arrows)
+    span.least == span.most
+  })
+}
+
 // Returns the arrows that are left when the solver can go no further.
 pub fn deduce(side: Side, printed: [Clue], method: Method) -> Choices {
   // No arrow of any answer is ever ruled out.
@@ -151,7 +160,9 @@ pub fn deduce(side: Side, printed: [Clue], method: Method) -> Choices {
   var choices = all_choices(side)
   exhaust(edit choices, singles(printed))
   if method is :comparing and not is_settled(choices) {
-    exhaust(edit choices, singles(printed) + pairs(printed))
+    // Comparing with a finished number shows no more than the other number does alone.
+    unfinished = printed.filter(clue => not is_finished(choices, clue))
+    exhaust(edit choices, singles(unfinished) + pairs(unfinished))
   }
 
   choices
