@@ -72,6 +72,7 @@ pub fn squares(side: Side) -> List<Point> {
 
 // Returns the boxes along the top, the bottom, the left and the right, in that order.
 pub fn boxes(side: Side) -> List<Point> {
+  claim result.size == 4 * side and every at, box in result { box == box_at(side, at) }
   claim every point: Point { result.has(point) == is_box(side, point) }
   claim every i in 0..result.size {
     every j in 0..i { result[i] != result[j] }
