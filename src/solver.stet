@@ -7,9 +7,8 @@ import ./clues { Clue, fits, is_exact }
 pub type Choices = List<List<Arrow>>
 
 // The numbers that one deduction looks at. Evidence gives each arrow a weight, and the weights of
-// an answer's arrows have to add up to its target.
-// Two numbers are compared by subtracting them, so an arrow that points through both weighs
-// nothing.
+// an answer's arrows have to add up to its target. Two numbers are compared by subtracting them, so
+// an arrow that points through both weighs nothing.
 pub type Evidence = one(Clue) | pair(Clue, Clue)
 
 // `comparing` adds pairs of numbers that share a line, once single numbers are no more help.

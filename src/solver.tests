@@ -84,3 +84,9 @@ test "the first deduction compares two numbers if no single one helps" {
 test "numbers that show nothing give no first deduction" {
   expect first_deduction(5, sketch.numbers(".3.../...../.4..3")) is none
 }
+
+test "the solver stops only when no number or pair shows any more" (side: SmallSide, seed: u32) {
+  printed = random_numbers(side, seed)
+  var left = deduce(side, printed, :comparing)
+  for evidence in singles(printed) + pairs(printed) { expect not narrow(edit left, evidence) }
+}
