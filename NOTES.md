@@ -14,3 +14,12 @@
 4. A grid is graded hard only if the solver gets stuck when it considers one number at a time.
 5. No number is printed that the solver could spare.
 6. The key shows the arrows that fit, and highlights the numbers that give the first deduction.
+
+## Other rules
+- The four corners of the border aren't boxes, so a box next to one has two directions and not three.
+- The first deduction comes from the first number, in reading order, that shows anything alone. Only
+  if there's none does it come from a pair. So a hard puzzle may still open with a single number.
+- Zeros are tried for erasing before the other numbers, so that fewer puzzles open with one.
+- `--size` is limited only by what a list can hold. Time runs out long before that, and a huge size
+  runs out of memory, which exits with 102.
+- Saving replaces files of the same name. The key is saved first, so no puzzle is left without one.
