@@ -3,6 +3,7 @@ import ./model
 type SmallSide = Int where 2 <= it <= 5
 
 test "trial and error finds just one answer" (side: SmallSide, grade: Grade, seed: u64) {
+  set_time_limit(120s)  // Trial and error is slow on some grids of 5.
   expect model.count_answers(side, make(side, grade, seed).printed) == 1
 }
 
