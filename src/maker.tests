@@ -12,7 +12,7 @@ test "single numbers settle every box of an easy grid, and never of a hard one" 
   grade: Grade,
   seed: u64,
 ) {
-  left = model.left_by_single_numbers(side, make(side, grade, seed).printed)
+  left = model.left_by(:one_at_a_time, side, make(side, grade, seed).printed).size
   match grade {
     :easy => expect left == 4 * side
     :hard => expect left > 4 * side
@@ -29,6 +29,21 @@ test "the solver finishes the puzzle, and can spare none of its numbers" (
     == puzzle.answer
   for erased in puzzle.printed {
     expect not solver.solves(side, puzzle.printed.filter(clue => clue != erased), grade.method)
+  }
+}
+
+test "the model finishes the puzzle too, and can spare none of its numbers" (
+  side: SmallSide,
+  grade: Grade,
+  seed: u64,
+) {
+  set_time_limit(120s)  // The model solves the grid again for each number.
+  puzzle = make(side, grade, seed)
+  method: Method = if grade is :hard { :comparing } else { :one_at_a_time }
+  expect model.left_by(method, side, puzzle.printed) == model.aims(puzzle.answer)
+  for erased in puzzle.printed {
+    expect model.left_by(method, side, puzzle.printed.filter(clue => clue != erased)).size
+      > 4 * side
   }
 }
 

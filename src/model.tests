@@ -1,6 +1,11 @@
 // A slow, plain reading of the spec for the tests to compare with. It walks along each arrow, and
 // calls none of the program's functions.
+import ./board { Arrow }
 import ./clues { Clue }
+import ./solver { Method }
+
+// A box, and the step to the next square in some direction, each as a row and a column.
+pub data Aim { box: (Int, Int), step: (Int, Int) }
 
 // The squares that an arrow passes, each as a row and a column.
 pub type Trail = List<(Int, Int)>
@@ -54,8 +59,37 @@ fn with_only(boxes: [List<Trail>], at: Int, trail: Trail) -> List<List<Trail>> {
   tried
 }
 
-// Tries each arrow against each number, and drops it if the number then can't be met.
-fn prune(take boxes: List<List<Trail>>, printed: [Clue]) -> List<List<Trail>> {
+// The pairs of numbers that some arrow passes both of.
+fn overlapping(side: Int, printed: [Clue]) -> List<(Clue, Clue)> {
+  var found = Set<(Clue, Clue)>()
+  for trail in trails(side).flat_map(own => own) {
+    passed = printed.filter(clue => passes(trail, clue))
+    for at, first in passed {
+      for second in passed[..at] { found.add((first, second)) }
+    }
+  }
+
+  found.keys()
+}
+
+// Whether the boxes can put the first number as far ahead of the second as it's printed, and the
+// other way round. A box gains one by passing only the leader, and loses one if it has to pass only
+// the other.
+fn can_differ(boxes: [List<Trail>], pair: (Clue, Clue)) -> Bool {
+  [pair, (pair.1, pair.0)].all(((ahead, behind)) => {
+    gains = boxes.count(own => own.any(trail => passes(trail, ahead) and not passes(trail, behind)))
+    losses =
+      boxes.count(own => own.all(trail => passes(trail, behind) and not passes(trail, ahead)))
+    gains - losses >= ahead.count - behind.count
+  })
+}
+
+// Tries each arrow against each number and each pair, and drops it if one then can't be met.
+fn prune(
+  take boxes: List<List<Trail>>,
+  printed: [Clue],
+  compared: [(Clue, Clue)],
+) -> List<List<Trail>> {
   var left = boxes
   loop {
     var dropped = false
@@ -63,7 +97,7 @@ fn prune(take boxes: List<List<Trail>>, printed: [Clue]) -> List<List<Trail>> {
       if left[at].size < 2 { continue }
       kept = left[at].filter(trail => {
         tried = with_only(left, at, trail)
-        printed.all(clue => can_meet(tried, clue))
+        printed.all(clue => can_meet(tried, clue)) and compared.all(pair => can_differ(tried, pair))
       })
 
       if kept.size < left[at].size { dropped = true }
@@ -74,9 +108,26 @@ fn prune(take boxes: List<List<Trail>>, printed: [Clue]) -> List<List<Trail>> {
   }
 }
 
-// Returns how many arrows are still possible after all that single numbers can show.
-pub fn left_by_single_numbers(side: Int, printed: [Clue]) -> Int {
-  prune(trails(side), printed).sum(own => own.size)
+// Returns the arrows that are still possible after all that the method can show.
+pub fn left_by(method: Method, side: Int, printed: [Clue]) -> Set<Aim> {
+  var left = prune(trails(side), printed, [])
+  if method is :comparing { left = prune(left, printed, overlapping(side, printed)) }
+
+  var aims = Set<Aim>()
+  for at, box in border(side) {
+    for trail in left[at] {
+      aims.add(Aim { box, step: (trail[0].0 - box.0, trail[0].1 - box.1) })
+    }
+  }
+
+  aims
+}
+
+pub fn aims(arrows: [Arrow]) -> Set<Aim> {
+  Set.of(arrows.map(arrow => Aim {
+    box: (arrow.box.row, arrow.box.column),
+    step: (arrow.direction.down, arrow.direction.right),
+  }))
 }
 
 // Counts the sets of arrows that fit, by trial and error.

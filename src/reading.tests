@@ -1,6 +1,7 @@
 // Reads a page back, by where things are drawn on it. A square or a box is 100 units wide.
 import ./board { Point }
 import ./clues { Clue }
+import ./model { Aim }
 
 // Returns the elements of a group, which are one to a line.
 pub fn group(page: Str, id: Str) -> List<Text> {
@@ -32,9 +33,6 @@ pub fn highlighted(page: Str) -> List<Point> {
   group(page, "highlights")
     .map(disc => point_at(between(disc, "cx='", "'"), between(disc, "cy='", "'")))
 }
-
-// A mark in a box, and the step to the next square in its direction, each as a row and a column.
-pub data Aim { box: (Int, Int), step: (Int, Int) }
 
 fn translation(element: Str) -> (Int, Int) {
   offsets = between(element, "translate(", ")").words().map(number)

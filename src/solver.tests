@@ -46,10 +46,11 @@ test "numbers that contradict each other aren't solved" {
   expect not solves(2, printed, each(Method.all))
 }
 
-test "the solver finds all that single numbers can show" (side: SmallSide, seed: u32) {
+test "the solver leaves the same arrows as the model" (side: SmallSide, method: Method, seed: u32) {
   printed = random_numbers(side, seed)
-  expect deduce(side, printed, :one_at_a_time).sum(arrows => arrows.size)
-    == model.left_by_single_numbers(side, printed)
+  left = deduce(side, printed, method).flat_map(arrows => arrows)
+  expect model.aims(left) == model.left_by(method, side, printed)
+  expect model.aims(left).size == left.size
 }
 
 test "comparing two numbers in a row shows what neither does alone" {

@@ -63,8 +63,8 @@ test "the highlighted numbers alone show that no crossed direction can be right"
 
   // Two numbers are highlighted only if no number shows anything alone.
   if circled.size == 2 {
-    expect model.left_by_single_numbers(side, reading.numbers(key))
-      == model.left_by_single_numbers(side, [])
+    expect model.left_by(:one_at_a_time, side, reading.numbers(key))
+      == model.left_by(:one_at_a_time, side, [])
   }
 }
 
