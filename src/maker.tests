@@ -1,9 +1,9 @@
 import ./model
 
-type SmallSide = Int where 2 <= it <= 5
+type SmallSide = Int where 2 <= it <= 7  // One more than the default.
 
 test "trial and error finds just one answer" (side: SmallSide, grade: Grade, seed: u64) {
-  set_time_limit(120s)  // Trial and error is slow on some grids of 5.
+  set_time_limit(120s)  // Trial and error is slow on some of the larger grids.
   expect model.count_answers(side, make(side, grade, seed).printed) == 1
 }
 
@@ -45,6 +45,13 @@ test "the model finishes the puzzle too, and can spare none of its numbers" (
     expect model.left_by(method, side, puzzle.printed.filter(clue => clue != erased)).size
       > 4 * side
   }
+}
+
+test "the model agrees with a default grid's answer and its grade" {
+  puzzle = make(6, :hard, u64(each(1..=10)))
+  expect model.count_answers(6, puzzle.printed) == 1
+  expect model.left_by(:comparing, 6, puzzle.printed) == model.aims(puzzle.answer)
+  expect model.left_by(:one_at_a_time, 6, puzzle.printed).size > 24
 }
 
 test "a seed repeats its puzzle, and other seeds give others" {

@@ -130,13 +130,15 @@ pub fn aims(arrows: [Arrow]) -> Set<Aim> {
   }))
 }
 
-// Counts the sets of arrows that fit, by trial and error.
+// Counts the sets of arrows that fit, by trial and error. Dropping the arrows that a number forbids
+// after each guess keeps that quick.
 pub fn count_answers(side: Int, printed: [Clue]) -> Int { search(trails(side), printed) }
 
 fn search(boxes: [List<Trail>], printed: [Clue]) -> Int {
-  if not printed.all(clue => can_meet(boxes, clue)) { return 0 }
-  at = boxes.find_where(own => own.size > 1) else return 1
-  boxes[at].sum(trail => search(with_only(boxes, at, trail), printed))
+  left = prune(boxes, printed, [])
+  if left.any(own => own.is_empty()) or not printed.all(clue => can_meet(left, clue)) { return 0 }
+  at = left.find_where(own => own.size > 1) else return 1
+  left[at].sum(trail => search(with_only(left, at, trail), printed))
 }
 
 // Whether some set of arrows has this one and fits these few numbers. It works out every list of

@@ -3,7 +3,7 @@ import ./board { Direction, Point }
 import ./model
 import ./sketch
 
-type SmallSide = Int where 2 <= it <= 5
+type SmallSide = Int where 2 <= it <= 7  // One more than the default.
 
 fn directions_at(choices: Choices, box: Point) -> List<Direction> {
   choices.flat_map(arrows => arrows.filter(arrow => arrow.box == box)).map(arrow => arrow.direction)
@@ -38,6 +38,12 @@ test "the solver doesn't choose between two answers" {
   printed = sketch.numbers("33/33")
   expect model.count_answers(2, printed) > 1
   expect not solves(2, printed, each(Method.all))
+}
+
+test "trial and error counts every answer" {
+  // Each of the 8 boxes has two arrows, and 6 of those boxes have one that passes a given corner.
+  expect model.count_answers(2, []) == 256
+  expect model.count_answers(2, sketch.numbers("3./..")) == 4 * 20
 }
 
 test "numbers that contradict each other aren't solved" {

@@ -3,7 +3,7 @@ import ./model
 import ./reading
 import ./sketch
 
-type SmallSide = Int where 2 <= it <= 5
+type SmallSide = Int where 2 <= it <= 7  // One more than the default.
 
 test "the page has a box at each place on the border, and each number in its square" (
   side: SmallSide,
