@@ -44,6 +44,38 @@ test "the key's arrows, followed as they're drawn, give every printed count" (
   }
 }
 
+test "an arrow's outline points its way, and fills most of its box without leaving it" {
+  direction = each(board.Direction.all)
+  box = Point { row: -1, column: 1 }
+  shape = arrows([Arrow { box, direction }]).xml()
+  expect reading.arrows(shape)
+    == [model.Aim { box: (-1, 1), step: (direction.down, direction.right) }]
+
+  frame = box_shape(box).xml()
+  (left, top) = (reading.attribute(frame, "x"), reading.attribute(frame, "y"))
+  (width, height) = (reading.attribute(frame, "width"), reading.attribute(frame, "height"))
+  path = reading.group(shape, "arrows")[0]
+  (x, y) = reading.translation(path)
+  expect (F64(x), F64(y)) == (left + width / 2.0, top + height / 2.0)
+
+  corners = reading.outline(path)
+  expect corners.all(corner => corner.x.abs() < width / 2.0 and corner.y.abs() < height / 2.0)
+  expect corners.any(corner => corner.x.hypot(corner.y) > width / 3.0)
+}
+
+test "a cross is two slanting strokes that stay in its box" {
+  box = Point { row: -1, column: 1 }
+  drawn = crosses([Arrow { box, direction: each(board.Direction.all) }]).xml()
+  path = reading.group(drawn, "crosses")[0]
+  [a, b, c, d] = reading.corners(path) else panic("not two strokes")
+  expect a.x == -b.x and a.y == -b.y and c.x == -d.x and c.y == -d.y
+  expect a.x.abs() == a.y.abs() and a.x.abs() >= 5.0 and a.x * a.y == -c.x * c.y
+
+  (x, y) = reading.translation(path)
+  reach = reading.attribute(box_shape(box).xml(), "width") / 2.0 - a.x.abs()
+  expect F64(x - 250).abs() < reach and F64(y - 50).abs() < reach
+}
+
 test "the highlighted numbers alone show that no crossed direction can be right" (
   side: SmallSide,
   grade: Grade,
