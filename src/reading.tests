@@ -122,3 +122,25 @@ pub fn crosses(page: Str) -> List<Aim> {
 pub fn caption(page: Str) -> Text {
   group(page, "caption").map(line => between(line, ">", "<")).join(" ")
 }
+
+// Returns the names of the groups that are moved and scaled with the board, in the order that
+// they're painted.
+pub fn board_layers(page: Str) -> List<Text> {
+  between(page, "<g transform=", "</g>\n</g>")
+    .lines()[1..]
+    .filter(line => line.starts_with("<g"))
+    .map(line => between(line, " id='", "'"))
+}
+
+// Returns the top left and bottom right corners of each border box, in the page's own units.
+pub fn box_corners(page: Str) -> List<Spot> {
+  transform = between(page, "<g transform='", "'")
+  (left, top) = translation(transform)
+  scale = decimal(between(transform, ") scale(", ")"))
+  group(page, "boxes").flat_map(box => {
+    x = F64(left) + scale * attribute(box, "x")
+    y = F64(top) + scale * attribute(box, "y")
+    far = Spot { x: x + scale * attribute(box, "width"), y: y + scale * attribute(box, "height") }
+    List.filled(1, Spot { x, y }) + [far]
+  })
+}

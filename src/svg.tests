@@ -1,3 +1,4 @@
+import ./board { Side }
 import ./maker { Grade }
 import ./model
 import ./reading
@@ -15,6 +16,50 @@ test "the page has a box at each place on the border, and each number in its squ
   expect reading.group(drawn, "boxes").map(reading.position) == board.boxes(side)
   expect reading.numbers(drawn) == puzzle.printed
   expect drawn.contains(">{side} × {side} · {grade.name} · no. {seed}<")
+}
+
+test "the board fills the page's width, between the heading and the caption" {
+  puzzle = maker.make(each(2..=9), :easy, 1)
+  drawn = if each(true, false) { puzzle_page(puzzle) } else { key_page(puzzle) }
+  (width, height) = (reading.attribute(drawn, "width"), reading.attribute(drawn, "height"))
+  expect drawn.contains(" viewBox='0 0 {width} {height}'")
+
+  corners = reading.box_corners(drawn)
+  left = corners.map(corner => corner.x).min_by(x => x) else panic("no boxes")
+  right = corners.map(corner => corner.x).max_by(x => x) else panic("no boxes")
+  expect 0.0 < left < width / 10.0 and reading.is_near(left, width - right)
+
+  // A text's y is its baseline, and the small print is 15 high.
+  heading = drawn.cut_text("<g").0.lines().filter(line => line.starts_with("<text"))
+  caption = reading.group(drawn, "caption").map(line => reading.attribute(line, "y"))
+  expect heading.size == 2 and not caption.is_empty()
+  for corner in corners {
+    expect heading.all(line => reading.attribute(line, "y") + 15.0 < corner.y)
+    expect caption.all(y => corner.y < y - 15.0 and y + 15.0 < height)
+  }
+}
+
+test "every layer is scaled with the board, and nothing is painted over a number or an arrow" {
+  puzzle = maker.make(4, :hard, 1)
+  expect reading.board_layers(puzzle_page(puzzle)) == ["boxes", "grid", "numbers"]
+  expect reading.board_layers(key_page(puzzle))
+    == ["boxes", "grid", "highlights", "numbers", "arrows", "crosses"]
+}
+
+test "the grid's lines and its frame mark off every square" {
+  side: Side = each(2..=7)
+  var lines = reading.group(puzzle_page(maker.make(side, :easy, 1)), "grid")
+  frame = lines.pop() else panic("no grid")
+  far = F64(100 * (side + 1))
+  expect ["x", "y", "width", "height"].map(name => reading.attribute(frame, name))
+    == [100.0, 100.0, far - 100.0, far - 100.0]
+
+  expect lines.size == side - 1
+  for at, line in lines {
+    edge = F64(100 * (at + 2))
+    expect reading.corners(line).map(corner => (corner.x, corner.y))
+      == [(edge, 100.0), (edge, far), (100.0, edge), (far, edge)]
+  }
 }
 
 test "a zero is printed like any other number" {

@@ -1,5 +1,6 @@
 #!/usr/bin/env python3
 # Makes a large key with the built program, reads it with a real XML parser, and follows its arrows.
+# It also checks that both boards fit their pages.
 import collections
 import math
 import os
@@ -22,10 +23,22 @@ def numbers(page):
     return {(cell(n.get("x")), cell(n.get("y"))): int(n.text) for n in group(page, "numbers")}
 
 
+def check_fit(page):
+    board = page.find(".//*[@id='boxes']/..")
+    transform = re.fullmatch(r"translate\((\S+) (\S+)\) scale\((\S+)\)", board.get("transform"))
+    left, top, scale = map(float, transform.groups())
+    width = scale * 100 * (SIDE + 2)
+    page_width = float(page.getroot().get("width"))
+    assert 0 < left < page_width / 10 and abs(2 * left + width - page_width) < 0.1
+    assert 0 < top and top + width < float(group(page, "caption")[0].get("y")) - 15
+
+
 for grade in ["easy", "hard"]:
     command = [os.environ["PROGRAM"], "--size", str(SIDE), "--grade", grade, "--seed", "1"]
     puzzle, key = map(xml.parse, subprocess.check_output(command, text=True).split())
     assert len(group(key, "arrows")) == 4 * SIDE
+    check_fit(puzzle)
+    check_fit(key)
 
     counts = collections.Counter()
     for arrow in group(key, "arrows"):
