@@ -111,6 +111,11 @@ pub fn arrows_from(side: Side, box: Point) -> List<Arrow> {
     result.has(arrow) == (arrow.box == box and enters_grid(side, arrow))
   }
 
+  claim result.size > 0
+  claim every i in 0..result.size {
+    every j in 0..i { result[i] != result[j] }
+  }
+
   Direction.all
     .map(direction => Arrow { box, direction })
     .filter(arrow => starts_inward(side, arrow))

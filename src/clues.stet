@@ -18,6 +18,10 @@ pub spec fn fits(side: Side, clues: [Clue], arrows: [Arrow]) -> Bool {
   fills_border(side, arrows) and every clue in clues { is_exact(clue, arrows) }
 }
 
+pub spec fn has_answer(side: Side, clues: [Clue]) -> Bool {
+  any arrows: List<Arrow> { fits(side, clues, arrows) }
+}
+
 pub spec fn is_unambiguous(side: Side, clues: [Clue]) -> Bool {
   every first: List<Arrow> {
     every second: List<Arrow> {

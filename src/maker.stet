@@ -2,7 +2,8 @@
 import random { Rng }
 import ./board { Arrow, Side }
 import ./clues { Clue, fits, is_unambiguous }
-import ./solver { Choices, Method }
+import ./reasoning { Choices, Method, allows }
+import ./solver
 
 pub table Grade | method: Method {
   easy          | :one_at_a_time
@@ -23,6 +24,8 @@ pub type Puzzle {
   claim every other: List<Arrow> {
     if fits(@side, @printed, other) { other == @answer }
   }
+  // One number at a time can't finish a hard grid.
+  claim if @grade is :hard { reasoning.gets_stuck(@side, @printed) }
 
 pub fn make(side: Side, grade: Grade, seed: u64) -> Puzzle {
   claim result.side == side and result.grade == grade
@@ -48,7 +51,7 @@ fn choose_arrows(side: Side, method: Method, edit rng: Rng) -> List<Arrow> {
   var choices = solver.all_choices(side)
   loop {
     invariant every arrows: List<Arrow> {
-      if solver.allows(choices, arrows) { clues.fills_border(side, arrows) }
+      if allows(choices, arrows) { clues.fills_border(side, arrows) }
     }
 
     drawn = draw(choices, edit rng)
@@ -58,7 +61,7 @@ fn choose_arrows(side: Side, method: Method, edit rng: Rng) -> List<Arrow> {
 }
 
 fn draw(choices: Choices, edit rng: Rng) -> List<Arrow> {
-  claim solver.allows(choices, result)
+  claim allows(choices, result)
 
   choices.map(arrows => arrows[rng.below(arrows.size)])
 }

@@ -2,7 +2,7 @@
 // calls none of the program's functions.
 import ./board { Arrow }
 import ./clues { Clue }
-import ./solver { Method }
+import ./reasoning { Method }
 
 // A box, and the step to the next square in some direction, each as a row and a column.
 pub data Aim { box: (Int, Int), step: (Int, Int) }

@@ -2,17 +2,14 @@
 // only when some evidence shows that no answer has it.
 import ./board { Arrow, Side }
 import ./clues { Clue, fits, is_exact }
+import ./reasoning { Choices, Method, allows, completes, has_no_empty_box, is_within }
 
-// For each box, in the order of `board.boxes`, the arrows that haven't been ruled out.
-pub type Choices = List<List<Arrow>>
+part proofs/solver
 
 // The numbers that one deduction looks at. Evidence gives each arrow a weight, and the weights of
 // an answer's arrows have to add up to its target. Two numbers are compared by subtracting them, so
 // an arrow that points through both weighs nothing.
 pub type Evidence = one(Clue) | pair(Clue, Clue)
-
-// `comparing` adds pairs of numbers that share a line, once single numbers are no more help.
-pub type Method = one_at_a_time | comparing
 
 type Weight = Int where -1 <= it <= 1
 
@@ -35,11 +32,32 @@ spec fn Evidence.holds(self, answer: [Arrow]) -> Bool {
   answer.sum(arrow => @weight(arrow)) == @target()
 }
 
-pub spec fn allows(choices: [List<Arrow>], answer: [Arrow]) -> Bool {
-  answer.size == choices.size and every at, arrow in answer { choices[at].has(arrow) }
+// Whether this evidence alone leaves room for the arrow.
+pub spec fn Evidence.permits(self, choices: [List<Arrow>], at: Int, arrow: Arrow) -> Bool {
+  match self {
+    :one(clue) => reasoning.can_meet(choices, at, arrow, clue)
+    :pair(first, second) => reasoning.can_lead(choices, at, arrow, first, second)
+      and reasoning.can_lead(choices, at, arrow, second, first)
+  }
+}
+
+spec fn Evidence.is_spent(self, choices: [List<Arrow>]) -> Bool {
+  every at, open in choices {
+    every arrow in open { @permits(choices, at, arrow) }
+  }
+}
+
+// `is_settled` goes by the size of a box's list, so no arrow may be in it twice.
+pub spec fn has_no_repeats(choices: [List<Arrow>]) -> Bool {
+  every open in choices {
+    every i in 0..open.size {
+      every j in 0..i { open[i] != open[j] }
+    }
+  }
 }
 
 pub fn all_choices(side: Side) -> Choices {
+  claim reasoning.is_border(side, result) and has_no_repeats(result)
   claim every answer: List<Arrow> { allows(result, answer) == clues.fills_border(side, answer) }
 
   board.boxes(side).map(box => board.arrows_from(side, box))
@@ -48,11 +66,24 @@ pub fn all_choices(side: Side) -> Choices {
 // The least and the most that a box can add to the total weight.
 data Span { least: Weight, most: Weight }
 
+spec fn Evidence.least(self, arrows: [Arrow]) -> Int {
+  if any arrow in arrows { @weight(arrow) == -1 } { return -1 }
+  if any arrow in arrows { @weight(arrow) == 0 } { 0 } else { 1 }
+}
+
+spec fn Evidence.most(self, arrows: [Arrow]) -> Int {
+  if any arrow in arrows { @weight(arrow) == 1 } { return 1 }
+  if any arrow in arrows { @weight(arrow) == 0 } { 0 } else { -1 }
+}
+
 fn Evidence.span(self, arrows: [Arrow]) -> Span {
   claim every arrow in arrows { result.least <= @weight(arrow) <= result.most }
+  claim result.least == @least(arrows) and result.most == @most(arrows)
 
   var least: Weight = 1, most: Weight = -1
-  for arrow in arrows {
+  for at, arrow in arrows {
+    invariant least == @least(arrows[..at]) and most == @most(arrows[..at])
+
     weight = @weight(arrow)
     least = min(least, weight)
     most = max(most, weight)
@@ -72,12 +103,34 @@ fn narrow(edit choices: Choices, evidence: Evidence) -> Bool {
     if allows(old choices, answer) and evidence.holds(answer) { allows(choices, answer) }
   }
 
+  claim result == (choices != old choices)
+  claim choices.size == (old choices).size and every at, open in old choices {
+    choices[at] == open.filter(arrow => evidence.is_in_reach(old choices, at, arrow))
+  }
+
+  claim is_within(choices, old choices)
+  claim if has_no_repeats(old choices) { has_no_repeats(choices) }
+  claim if not result and has_no_empty_box(choices) { evidence.is_spent(choices) }
+
+  spec start = choices
   spans = choices.map(arrows => evidence.span(arrows))
   room_above = evidence.target() - spans.sum(span => span.least)
   room_below = spans.sum(span => span.most) - evidence.target()
 
+  prove room_above == evidence.target() - evidence.least_total(start)
+  prove room_below == evidence.most_total(start) - evidence.target()
+
   var progressed = false
   for at, span in spans {
+    invariant choices.size == start.size
+    invariant every box in at..start.size { choices[box] == start[box] }
+    invariant every box in 0..at {
+      choices[box] == start[box].filter(arrow => evidence.is_in_reach(start, box, arrow))
+    }
+
+    invariant progressed == any box in 0..at { choices[box].size < start[box].size }
+    invariant progressed or choices == start
+
     if span.most - span.least <= min(room_above, room_below) { continue }
     had = choices[at].size
     choices[at].retain(arrow => {
@@ -88,11 +141,18 @@ fn narrow(edit choices: Choices, evidence: Evidence) -> Bool {
     if choices[at].size < had { progressed = true }
   }
 
+  proof kept_are_permitted(evidence, start, choices)
   progressed
 }
 
 // Goes through the evidence until none of it rules out anything more.
 fn exhaust(edit choices: Choices, all_evidence: [Evidence]) {
+  claim is_within(choices, old choices)
+  claim if has_no_repeats(old choices) { has_no_repeats(choices) }
+  claim if has_no_empty_box(choices) {
+    every evidence in all_evidence { evidence.is_spent(choices) }
+  }
+
   claim every answer: List<Arrow> {
     if allows(choices, answer) { allows(old choices, answer) }
   }
@@ -105,14 +165,23 @@ fn exhaust(edit choices: Choices, all_evidence: [Evidence]) {
 
   var progressed = true
   while progressed {
+    invariant if not progressed and has_no_empty_box(choices) {
+      every evidence in all_evidence { evidence.is_spent(choices) }
+    }
+
     progressed = false
-    for evidence in all_evidence {
+    for at, evidence in all_evidence {
+      invariant if not progressed and has_no_empty_box(choices) {
+        every earlier in all_evidence[..at] { earlier.is_spent(choices) }
+      }
+
       if narrow(edit choices, evidence) { progressed = true }
     }
   }
 }
 
 fn singles(printed: [Clue]) -> List<Evidence> {
+  claim result.size == printed.size and every at, clue in printed { result[at] == :one(clue) }
   claim every answer: List<Arrow> {
     if every clue in printed { is_exact(clue, answer) } {
       every evidence in result { evidence.holds(answer) }
@@ -156,6 +225,14 @@ pub fn deduce(side: Side, printed: [Clue], method: Method) -> Choices {
     if fits(side, printed, answer) { allows(result, answer) }
   }
 
+  claim result.size == 4 * side and has_no_repeats(result)
+  claim if has_no_empty_box(result) { reasoning.is_border(side, result) }
+
+  // It doesn't give up while a number can rule out anything more.
+  claim if method is :one_at_a_time and has_no_empty_box(result) {
+    reasoning.is_stuck(result, printed)
+  }
+
   var choices = all_choices(side)
   exhaust(edit choices, singles(printed))
   if method is :comparing and not is_settled(choices) {
@@ -171,6 +248,9 @@ pub fn is_settled(choices: [List<Arrow>]) -> Bool { choices.all(arrows => arrows
 
 pub fn solves(side: Side, printed: [Clue], method: Method) -> Bool {
   claim if result { clues.is_unambiguous(side, printed) }
+  claim if method is :one_at_a_time and clues.has_answer(side, printed) and not result {
+    reasoning.gets_stuck(side, printed)
+  }
 
   is_settled(deduce(side, printed, method))
 }

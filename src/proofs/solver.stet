@@ -1,0 +1,108 @@
+// Why the solver's sums rule out just the arrows that `reasoning` says can be ruled out.
+part of solver
+
+spec fn Evidence.total(self, arrows: [Arrow]) -> Int { arrows.sum(arrow => @weight(arrow)) }
+
+spec fn Evidence.least_total(self, choices: [List<Arrow>]) -> Int {
+  choices.sum(open => @least(open))
+}
+
+spec fn Evidence.most_total(self, choices: [List<Arrow>]) -> Int {
+  choices.sum(open => @most(open))
+}
+
+// The test that `narrow` makes of each arrow.
+spec fn Evidence.is_in_reach(self, choices: [List<Arrow>], at: Int, arrow: Arrow) -> Bool {
+  0 <= at < choices.size
+    and @weight(arrow) - @least(choices[at]) <= @target() - @least_total(choices)
+    and @most(choices[at]) - @weight(arrow) <= @most_total(choices) - @target()
+}
+
+spec fn Evidence.with_weight(self, open: [Arrow], weight: Int) -> Arrow {
+  require any arrow in open { @weight(arrow) == weight }
+  claim open.has(result) and @weight(result) == weight
+
+  open[open.find_where(arrow => @weight(arrow) == weight) else 0]
+}
+
+// Takes an arrow from each box, to make the weights add up to the goal. One number's weights are 0
+// and 1, so it can meet every goal in its range. A pair may only be able to meet the two ends.
+spec fn Evidence.fill(self, choices: [List<Arrow>], goal: Int) -> [Arrow] {
+  require has_no_empty_box(choices)
+  claim allows(choices, result)
+  claim @least_total(choices) <= @most_total(choices)
+  claim if goal == @least_total(choices) or goal == @most_total(choices) { @total(result) == goal }
+  claim if self is :one(_) and @least_total(choices) <= goal <= @most_total(choices) {
+    @total(result) == goal
+  }
+
+  last = choices.last() else return []
+  rest = choices[..choices.size - 1]
+  weight = if goal - @least(last) > @most_total(rest) { @most(last) } else { @least(last) }
+  @fill(rest, goal - weight) + [@with_weight(last, weight)]
+}
+
+proof fn total_is_count(evidence: Evidence, arrows: [Arrow]) {
+  claim match evidence {
+    :one(clue) => evidence.total(arrows) == arrows.count(arrow => arrow.points_through(clue.square))
+    :pair(first, second) => evidence.total(arrows) == reasoning.lead(first, second, arrows)
+  }
+}
+
+// Gives one box just one arrow.
+spec fn Evidence.placed(self, choices: [List<Arrow>], at: Int, arrow: Arrow) -> [List<Arrow>] {
+  require 0 <= at < choices.size
+  claim result == choices.with_item_at(at, [arrow])
+  claim @least_total(result) == @least_total(choices) - @least(choices[at]) + @weight(arrow)
+  claim @most_total(result) == @most_total(choices) - @most(choices[at]) + @weight(arrow)
+
+  choices.with_item_at(at, [arrow])
+}
+
+proof fn in_reach_is_permitted(evidence: Evidence, choices: Choices, at: Int, arrow: Arrow) {
+  require has_no_empty_box(choices), choices.size <= 1 << 48
+  require evidence.is_in_reach(choices, at, arrow), choices[at].has(arrow)
+  claim evidence.permits(choices, at, arrow)
+
+  placed = evidence.placed(choices, at, arrow)
+  prove has_no_empty_box(placed)
+  match evidence {
+    :one(clue) => {
+      exact = evidence.fill(placed, clue.count)
+      total_is_count(evidence, exact)
+      prove completes(choices, at, arrow, exact) and is_exact(clue, exact)
+    }
+    :pair(first, second) => {
+      highest = evidence.fill(placed, evidence.most_total(placed))
+      total_is_count(evidence, highest)
+      prove completes(choices, at, arrow, highest)
+      prove reasoning.can_lead(choices, at, arrow, first, second)
+
+      lowest = evidence.fill(placed, evidence.least_total(placed))
+      total_is_count(evidence, lowest)
+      prove completes(choices, at, arrow, lowest)
+      prove reasoning.lead(second, first, lowest) >= second.count - first.count
+    }
+  }
+}
+
+proof fn kept_are_permitted(evidence: Evidence, before: Choices, after: [List<Arrow>]) {
+  require before.size <= 1 << 48, after.size == before.size
+  require every at, open in before {
+    after[at] == open.filter(arrow => evidence.is_in_reach(before, at, arrow))
+  }
+
+  claim if has_no_empty_box(before) {
+    every at, open in after {
+      every arrow in open { evidence.permits(before, at, arrow) }
+    }
+  }
+
+  if has_no_empty_box(before) {
+    prove every at, open in after {
+      every arrow in open { evidence.permits(before, at, arrow) }
+    } by {
+      in_reach_is_permitted(evidence, before, at, arrow)
+    }
+  }
+}

@@ -1,0 +1,91 @@
+// What the numbers can show about a border that's partly worked out. The claims judge the solver by
+// these terms, so they speak of whole sets of arrows, and use none of its code.
+import ./board { Arrow, Side }
+import ./clues { Clue, is_exact }
+
+// For each box, in the order of `board.boxes`, the arrows that haven't been ruled out.
+pub type Choices = List<List<Arrow>>
+
+// `comparing` adds pairs of numbers that share a line, once single numbers are no more help.
+pub type Method = one_at_a_time | comparing
+
+pub spec fn allows(choices: [List<Arrow>], answer: [Arrow]) -> Bool {
+  answer.size == choices.size and every at, arrow in answer { choices[at].has(arrow) }
+}
+
+pub spec fn has_no_empty_box(choices: [List<Arrow>]) -> Bool {
+  every open in choices { open.size > 0 }
+}
+
+// Whether each box has some arrows open, and they're all ones that it may take.
+pub spec fn is_border(side: Side, choices: [List<Arrow>]) -> Bool {
+  choices.size == 4 * side and has_no_empty_box(choices) and every at, open in choices {
+    every arrow in open {
+      arrow.box == board.box_at(side, at) and board.enters_grid(side, arrow)
+    }
+  }
+}
+
+pub spec fn is_within(fewer: [List<Arrow>], more: [List<Arrow>]) -> Bool {
+  fewer.size == more.size and every at, open in fewer {
+    every arrow in open { more[at].has(arrow) }
+  }
+}
+
+pub spec fn is_undecided(choices: [List<Arrow>]) -> Bool {
+  any open in choices {
+    any arrow in open { arrow != open[0] }
+  }
+}
+
+// Whether `arrows` takes this arrow in the box at `at`, and an open one in every box.
+pub spec fn completes(choices: [List<Arrow>], at: Int, arrow: Arrow, arrows: [Arrow]) -> Bool {
+  allows(choices, arrows) and 0 <= at < arrows.size and arrows[at] == arrow
+}
+
+// Whether this arrow lets the number have its count, if all other numbers are ignored. If so, no
+// reasoning from that number alone can rule the arrow out.
+pub spec fn can_meet(choices: [List<Arrow>], at: Int, arrow: Arrow, clue: Clue) -> Bool {
+  any arrows: List<Arrow> {
+    completes(choices, at, arrow, arrows) and is_exact(clue, arrows)
+  }
+}
+
+// How many more arrows point through the first number than through the second.
+pub spec fn lead(ahead: Clue, behind: Clue, arrows: [Arrow]) -> Int {
+  arrows.count(arrow => arrow.points_through(ahead.square))
+    - arrows.count(arrow => arrow.points_through(behind.square))
+}
+
+// Whether this arrow lets the first number get as far ahead of the second as it's printed.
+// Comparing two numbers rules an arrow out if that's false either way round.
+pub spec fn can_lead(
+  choices: [List<Arrow>],
+  at: Int,
+  arrow: Arrow,
+  ahead: Clue,
+  behind: Clue,
+) -> Bool {
+  any arrows: List<Arrow> {
+    completes(choices, at, arrow, arrows)
+      and lead(ahead, behind, arrows) >= ahead.count - behind.count
+  }
+}
+
+// Whether no number can rule out any arrow that's open.
+pub spec fn is_stuck(choices: [List<Arrow>], printed: [Clue]) -> Bool {
+  every at, open in choices {
+    every arrow in open {
+      every clue in printed { can_meet(choices, at, arrow, clue) }
+    }
+  }
+}
+
+// Whether there's a border, with a box still undecided, on which the numbers show nothing more. No
+// solver gets past it, in whatever order it works, since an arrow that's safe there is also safe
+// while more are open.
+pub spec fn gets_stuck(side: Side, printed: [Clue]) -> Bool {
+  any choices: Choices {
+    is_border(side, choices) and is_undecided(choices) and is_stuck(choices, printed)
+  }
+}
