@@ -54,8 +54,24 @@ pub fn Arrow.points_through(self, point: Point) -> Bool {
 
 pub type Line = row | column | diagonal
 
+pub spec fn are_on(line: Line, first: Point, second: Point) -> Bool {
+  match line {
+    :row => first.row == second.row
+    :column => first.column == second.column
+    :diagonal => first.row - first.column == second.row - second.column
+      or first.row + first.column == second.row + second.column
+  }
+}
+
+pub spec fn are_in_line(first: Point, second: Point) -> Bool {
+  are_on(:row, first, second) or are_on(:column, first, second) or are_on(:diagonal, first, second)
+}
+
 // Returns the line that two different squares are both on, if there is one.
 pub fn shared_line(first: Point, second: Point) -> Line? {
+  claim (result is not none) == are_in_line(first, second)
+  claim if result is some(line) { are_on(line, first, second) }
+
   down = second.row - first.row
   right = second.column - first.column
   if down == 0 { return :row }

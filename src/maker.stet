@@ -25,7 +25,7 @@ pub type Puzzle {
     if fits(@side, @printed, other) { other == @answer }
   }
   // One number at a time can't finish a hard grid.
-  claim if @grade is :hard { reasoning.gets_stuck(@side, @printed) }
+  claim if @grade is :hard { reasoning.gets_stuck(@side, @printed, :one_at_a_time) }
 
 pub fn make(side: Side, grade: Grade, seed: u64) -> Puzzle {
   claim result.side == side and result.grade == grade

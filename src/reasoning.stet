@@ -72,20 +72,38 @@ pub spec fn can_lead(
   }
 }
 
-// Whether no number can rule out any arrow that's open.
-pub spec fn is_stuck(choices: [List<Arrow>], printed: [Clue]) -> Bool {
-  every at, open in choices {
-    every arrow in open {
-      every clue in printed { can_meet(choices, at, arrow, clue) }
+// Whether everything that the method looks at leaves room for this arrow.
+pub spec fn is_safe(
+  choices: [List<Arrow>],
+  at: Int,
+  arrow: Arrow,
+  printed: [Clue],
+  method: Method,
+) -> Bool {
+  (every clue in printed { can_meet(choices, at, arrow, clue) })
+    and if method is :comparing {
+      every ahead in printed {
+        every behind in printed {
+          if board.are_in_line(ahead.square, behind.square) {
+            can_lead(choices, at, arrow, ahead, behind)
+          }
+        }
+      }
     }
+}
+
+// Whether the method can't rule out any arrow that's open.
+pub spec fn is_stuck(choices: [List<Arrow>], printed: [Clue], method: Method) -> Bool {
+  every at, open in choices {
+    every arrow in open { is_safe(choices, at, arrow, printed, method) }
   }
 }
 
-// Whether there's a border, with a box still undecided, on which the numbers show nothing more. No
+// Whether there's a border, with a box still undecided, on which the method shows nothing more. No
 // solver gets past it, in whatever order it works, since an arrow that's safe there is also safe
 // while more are open.
-pub spec fn gets_stuck(side: Side, printed: [Clue]) -> Bool {
+pub spec fn gets_stuck(side: Side, printed: [Clue], method: Method) -> Bool {
   any choices: Choices {
-    is_border(side, choices) and is_undecided(choices) and is_stuck(choices, printed)
+    is_border(side, choices) and is_undecided(choices) and is_stuck(choices, printed, method)
   }
 }

@@ -2,7 +2,7 @@
 // only when some evidence shows that no answer has it.
 import ./board { Arrow, Side }
 import ./clues { Clue, fits, is_exact }
-import ./reasoning { Choices, Method, allows, completes, has_no_empty_box, is_within }
+import ./reasoning { Choices, Method, allows, completes, has_no_empty_box, is_stuck, is_within }
 
 part proofs/solver
 
@@ -198,6 +198,12 @@ fn pairs(printed: [Clue]) -> List<Evidence> {
     }
   }
 
+  claim every i, first in printed {
+    every j in i + 1..printed.size {
+      if board.are_in_line(first.square, printed[j].square) { result.has(:pair(first, printed[j])) }
+    }
+  }
+
   var found = List<Evidence>()
   for at, first in printed {
     for second in printed[at + 1..] {
@@ -212,6 +218,8 @@ fn pairs(printed: [Clue]) -> List<Evidence> {
 
 // Whether it's known of every box if its arrow points through this number.
 fn is_finished(choices: Choices, clue: Clue) -> Bool {
+  claim result == Evidence.one(clue).is_fixed(choices)
+
   choices.all(arrows => {
     span = Evidence.one(clue).span(arrows)
     span.least == span.most
@@ -228,17 +236,24 @@ pub fn deduce(side: Side, printed: [Clue], method: Method) -> Choices {
   claim result.size == 4 * side and has_no_repeats(result)
   claim if has_no_empty_box(result) { reasoning.is_border(side, result) }
 
-  // It doesn't give up while a number can rule out anything more.
-  claim if method is :one_at_a_time and has_no_empty_box(result) {
-    reasoning.is_stuck(result, printed)
-  }
+  // It doesn't give up while the method can rule out anything more.
+  claim if has_no_empty_box(result) { is_stuck(result, printed, method) }
 
   var choices = all_choices(side)
   exhaust(edit choices, singles(printed))
+  spec alone = choices
+  prove if has_no_empty_box(alone) { is_stuck(alone, printed, :one_at_a_time) }
   if method is :comparing and not is_settled(choices) {
     // Comparing with a finished number shows no more than the other number does alone.
     unfinished = printed.filter(clue => not is_finished(choices, clue))
     exhaust(edit choices, singles(unfinished) + pairs(unfinished))
+    prove if has_no_empty_box(choices) { is_stuck(choices, printed, :comparing) } by {
+      within_has_no_empty_box(choices, alone)
+      prove is_stuck(choices, unfinished, :comparing)
+      finished_numbers_show_nothing(alone, choices, printed, unfinished)
+    }
+  } else if method is :comparing {
+    proof finished_numbers_show_nothing(alone, alone, printed, [])
   }
 
   choices
@@ -248,8 +263,8 @@ pub fn is_settled(choices: [List<Arrow>]) -> Bool { choices.all(arrows => arrows
 
 pub fn solves(side: Side, printed: [Clue], method: Method) -> Bool {
   claim if result { clues.is_unambiguous(side, printed) }
-  claim if method is :one_at_a_time and clues.has_answer(side, printed) and not result {
-    reasoning.gets_stuck(side, printed)
+  claim if clues.has_answer(side, printed) and not result {
+    reasoning.gets_stuck(side, printed, method)
   }
 
   is_settled(deduce(side, printed, method))

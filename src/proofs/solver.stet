@@ -49,6 +49,15 @@ proof fn total_is_count(evidence: Evidence, arrows: [Arrow]) {
   }
 }
 
+proof fn total_is_bounded(evidence: Evidence, choices: [List<Arrow>], arrows: [Arrow]) {
+  require allows(choices, arrows)
+  claim evidence.least_total(choices) <= evidence.total(arrows) <= evidence.most_total(choices)
+
+  if choices.size > 0 {
+    total_is_bounded(evidence, choices[..choices.size - 1], arrows[..arrows.size - 1])
+  }
+}
+
 // Gives one box just one arrow.
 spec fn Evidence.placed(self, choices: [List<Arrow>], at: Int, arrow: Arrow) -> [List<Arrow>] {
   require 0 <= at < choices.size
@@ -105,4 +114,67 @@ proof fn kept_are_permitted(evidence: Evidence, before: Choices, after: [List<Ar
       in_reach_is_permitted(evidence, before, at, arrow)
     }
   }
+}
+
+spec fn Evidence.is_fixed(self, choices: [List<Arrow>]) -> Bool {
+  every open in choices { @least(open) == @most(open) }
+}
+
+// A finished number has its count whichever of the open arrows are taken.
+proof fn finished_is_exact(choices: Choices, clue: Clue, at: Int, arrow: Arrow) {
+  require Evidence.one(clue).is_fixed(choices), reasoning.can_meet(choices, at, arrow, clue)
+  claim every arrows: List<Arrow> {
+    if allows(choices, arrows) { is_exact(clue, arrows) }
+  }
+
+  evidence = Evidence.one(clue)
+  prove evidence.least_total(choices) == evidence.most_total(choices)
+  prove every arrows: List<Arrow> {
+    if allows(choices, arrows) {
+      arrows.count(each => each.points_through(clue.square)) == evidence.least_total(choices)
+    }
+  } by {
+    total_is_bounded(evidence, choices, arrows)
+    total_is_count(evidence, arrows)
+  }
+}
+
+// Why `deduce` may leave the finished numbers out once it starts to compare.
+proof fn finished_numbers_show_nothing(
+  before: Choices,
+  after: Choices,
+  printed: [Clue],
+  unfinished: [Clue],
+) {
+  require is_within(after, before), has_no_empty_box(after), after.size <= 1 << 48
+  require is_stuck(before, printed, :one_at_a_time), is_stuck(after, unfinished, :comparing)
+  require every clue in printed { unfinished.has(clue) or Evidence.one(clue).is_fixed(before) }
+  claim is_stuck(after, printed, :comparing)
+
+  prove every at, open in after {
+    every arrow in open { reasoning.is_safe(after, at, arrow, printed, :comparing) }
+  } by {
+    prove reasoning.is_safe(before, at, arrow, printed, :one_at_a_time)
+    prove reasoning.is_safe(after, at, arrow, unfinished, :comparing)
+    prove every clue in printed {
+      if not unfinished.has(clue) {
+        every arrows: List<Arrow> {
+          if allows(after, arrows) { is_exact(clue, arrows) }
+        }
+      }
+    } by {
+      finished_is_exact(before, clue, at, arrow)
+    }
+
+    some_way = after.map(each => each[0]).with_item_at(at, arrow)
+    prove completes(after, at, arrow, some_way)
+    prove every clue in printed { reasoning.can_meet(after, at, arrow, clue) }
+  }
+}
+
+proof fn within_has_no_empty_box(fewer: [List<Arrow>], more: [List<Arrow>]) {
+  require is_within(fewer, more), has_no_empty_box(fewer)
+  claim has_no_empty_box(more)
+
+  prove every at, open in fewer { more[at].has(open[0]) }
 }
