@@ -2,7 +2,7 @@
 import random { Rng }
 import ./board { Arrow, Side }
 import ./clues { Clue, fits, is_unambiguous }
-import ./reasoning { Choices, Method, allows }
+import ./reasoning { Choices, Method, allows, gets_stuck }
 import ./solver
 
 pub table Grade | method: Method {
@@ -24,11 +24,13 @@ pub type Puzzle {
   claim every other: List<Arrow> {
     if fits(@side, @printed, other) { other == @answer }
   }
-  // One number at a time can't finish a hard grid.
-  claim if @grade is :hard { reasoning.gets_stuck(@side, @printed, :one_at_a_time) }
+  // One number at a time finishes an easy grid. It can't finish a hard one, but comparing does.
+  claim gets_stuck(@side, @printed, :one_at_a_time) == (@grade is :hard)
+  claim not gets_stuck(@side, @printed, :comparing)
 
 pub fn make(side: Side, grade: Grade, seed: u64) -> Puzzle {
   claim result.side == side and result.grade == grade
+  claim solver.solves(side, result.printed, grade.method)
   claim if grade is :hard { not solver.solves(side, result.printed, :one_at_a_time) }
 
   var rng = random.new(seed)
@@ -47,6 +49,7 @@ pub fn make(side: Side, grade: Grade, seed: u64) -> Puzzle {
 fn choose_arrows(side: Side, method: Method, edit rng: Rng) -> List<Arrow> {
   claim clues.fills_border(side, result)
   claim is_unambiguous(side, clues.count_all(side, result))
+  claim not gets_stuck(side, clues.count_all(side, result), method)
 
   var choices = solver.all_choices(side)
   loop {
@@ -71,6 +74,7 @@ fn draw(choices: Choices, edit rng: Rng) -> List<Arrow> {
 fn erase_spare(side: Side, all: [Clue], method: Method, edit rng: Rng) -> List<Clue> {
   claim every clue in result { all.has(clue) }
   claim if is_unambiguous(side, all) { is_unambiguous(side, result) }
+  claim if not gets_stuck(side, all, method) { not gets_stuck(side, result, method) }
 
   var order = copy all, kept = copy all
   rng.shuffle(edit order)

@@ -47,6 +47,17 @@ spec fn Evidence.is_spent(self, choices: [List<Arrow>]) -> Bool {
   }
 }
 
+// Whether the method may look at this evidence.
+pub spec fn Evidence.is_from(self, printed: [Clue], method: Method) -> Bool {
+  match self {
+    :one(clue) => printed.has(clue)
+    :pair(first, second) => method is :comparing
+      and printed.has(first)
+      and printed.has(second)
+      and board.are_in_line(first.square, second.square)
+  }
+}
+
 // `is_settled` goes by the size of a box's list, so no arrow may be in it twice.
 pub spec fn has_no_repeats(choices: [List<Arrow>]) -> Bool {
   every open in choices {
@@ -58,6 +69,10 @@ pub spec fn has_no_repeats(choices: [List<Arrow>]) -> Bool {
 
 pub fn all_choices(side: Side) -> Choices {
   claim reasoning.is_border(side, result) and has_no_repeats(result)
+  claim every other: Choices {
+    if reasoning.is_border(side, other) { is_within(other, result) }
+  }
+
   claim every answer: List<Arrow> { allows(result, answer) == clues.fills_border(side, answer) }
 
   board.boxes(side).map(box => board.arrows_from(side, box))
@@ -111,6 +126,9 @@ fn narrow(edit choices: Choices, evidence: Evidence) -> Bool {
   claim is_within(choices, old choices)
   claim if has_no_repeats(old choices) { has_no_repeats(choices) }
   claim if not result and has_no_empty_box(choices) { evidence.is_spent(choices) }
+  claim every other: Choices {
+    if is_within(other, old choices) and evidence.is_spent(other) { is_within(other, choices) }
+  }
 
   spec start = choices
   spans = choices.map(arrows => evidence.span(arrows))
@@ -142,6 +160,12 @@ fn narrow(edit choices: Choices, evidence: Evidence) -> Bool {
   }
 
   proof kept_are_permitted(evidence, start, choices)
+  prove every other: Choices {
+    if is_within(other, start) and evidence.is_spent(other) { is_within(other, choices) }
+  } by {
+    spent_border_is_kept(evidence, start, choices, other)
+  }
+
   progressed
 }
 
@@ -160,6 +184,13 @@ fn exhaust(edit choices: Choices, all_evidence: [Evidence]) {
   claim every answer: List<Arrow> {
     if allows(old choices, answer) and every evidence in all_evidence { evidence.holds(answer) } {
       allows(choices, answer)
+    }
+  }
+
+  claim every other: Choices {
+    if is_within(other, old choices)
+        and every evidence in all_evidence { evidence.is_spent(other) } {
+      is_within(other, choices)
     }
   }
 
@@ -196,6 +227,10 @@ fn pairs(printed: [Clue]) -> List<Evidence> {
     if every clue in printed { is_exact(clue, answer) } {
       every evidence in result { evidence.holds(answer) }
     }
+  }
+
+  claim every evidence in result {
+    evidence is :pair(_, _) and evidence.is_from(printed, :comparing)
   }
 
   claim every i, first in printed {
@@ -239,7 +274,28 @@ pub fn deduce(side: Side, printed: [Clue], method: Method) -> Choices {
   // It doesn't give up while the method can rule out anything more.
   claim if has_no_empty_box(result) { is_stuck(result, printed, method) }
 
+  // It uses nothing but the method, so it can't get past any border on which that's stuck.
+  claim every other: Choices {
+    if reasoning.is_border(side, other) and is_stuck(other, printed, method) {
+      is_within(other, result)
+    }
+  }
+
   var choices = all_choices(side)
+  prove every other: Choices {
+    if reasoning.is_border(side, other) { is_within(other, choices) }
+  }
+
+  prove every other: Choices {
+    every evidence: Evidence {
+      if is_stuck(other, printed, method) and evidence.is_from(printed, method) {
+        evidence.is_spent(other)
+      }
+    }
+  } by {
+    stuck_is_spent(evidence, other, printed, method)
+  }
+
   exhaust(edit choices, singles(printed))
   spec alone = choices
   prove if has_no_empty_box(alone) { is_stuck(alone, printed, :one_at_a_time) }
@@ -263,7 +319,8 @@ pub fn is_settled(choices: [List<Arrow>]) -> Bool { choices.all(arrows => arrows
 
 pub fn solves(side: Side, printed: [Clue], method: Method) -> Bool {
   claim if result { clues.is_unambiguous(side, printed) }
-  claim if clues.has_answer(side, printed) and not result {
+  claim if result { not reasoning.gets_stuck(side, printed, method) }
+  claim if not result and clues.has_answer(side, printed) {
     reasoning.gets_stuck(side, printed, method)
   }
 

@@ -68,6 +68,40 @@ spec fn Evidence.placed(self, choices: [List<Arrow>], at: Int, arrow: Arrow) -> 
   choices.with_item_at(at, [arrow])
 }
 
+proof fn permitted_is_in_reach(evidence: Evidence, choices: [List<Arrow>], at: Int, arrow: Arrow) {
+  require evidence.permits(choices, at, arrow)
+  claim evidence.is_in_reach(choices, at, arrow)
+
+  prove 0 <= at < choices.size
+
+  placed = evidence.placed(choices, at, arrow)
+  prove every arrows: List<Arrow> {
+    if completes(choices, at, arrow, arrows) {
+      evidence.least_total(placed) <= evidence.total(arrows) <= evidence.most_total(placed)
+    }
+  } by {
+    total_is_bounded(evidence, placed, arrows)
+  }
+
+  match evidence {
+    :one(clue) => {
+      prove every arrows: List<Arrow> {
+        if is_exact(clue, arrows) { evidence.total(arrows) == clue.count }
+      } by {
+        total_is_count(evidence, arrows)
+      }
+    }
+    :pair(first, second) => {
+      prove every arrows: List<Arrow> {
+        evidence.total(arrows) == reasoning.lead(first, second, arrows)
+          and evidence.total(arrows) == -reasoning.lead(second, first, arrows)
+      } by {
+        total_is_count(evidence, arrows)
+      }
+    }
+  }
+}
+
 proof fn in_reach_is_permitted(evidence: Evidence, choices: Choices, at: Int, arrow: Arrow) {
   require has_no_empty_box(choices), choices.size <= 1 << 48
   require evidence.is_in_reach(choices, at, arrow), choices[at].has(arrow)
@@ -177,4 +211,51 @@ proof fn within_has_no_empty_box(fewer: [List<Arrow>], more: [List<Arrow>]) {
   claim has_no_empty_box(more)
 
   prove every at, open in fewer { more[at].has(open[0]) }
+}
+
+proof fn permitted_with_more(
+  evidence: Evidence,
+  fewer: [List<Arrow>],
+  more: [List<Arrow>],
+  at: Int,
+  arrow: Arrow,
+) {
+  require is_within(fewer, more), evidence.permits(fewer, at, arrow)
+  claim evidence.permits(more, at, arrow)
+
+  prove every arrows: List<Arrow> {
+    if completes(fewer, at, arrow, arrows) { completes(more, at, arrow, arrows) }
+  }
+}
+
+proof fn spent_border_is_kept(
+  evidence: Evidence,
+  before: [List<Arrow>],
+  after: [List<Arrow>],
+  other: [List<Arrow>],
+) {
+  require after.size == before.size
+  require every at, open in before {
+    after[at] == open.filter(arrow => evidence.is_in_reach(before, at, arrow))
+  }
+
+  require is_within(other, before), evidence.is_spent(other)
+  claim is_within(other, after)
+
+  prove every at, open in other {
+    every arrow in open { after[at].has(arrow) }
+  } by {
+    permitted_with_more(evidence, other, before, at, arrow)
+    permitted_is_in_reach(evidence, before, at, arrow)
+  }
+}
+
+proof fn stuck_is_spent(
+  evidence: Evidence,
+  choices: [List<Arrow>],
+  printed: [Clue],
+  method: Method,
+) {
+  require is_stuck(choices, printed, method), evidence.is_from(printed, method)
+  claim evidence.is_spent(choices)
 }
