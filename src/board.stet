@@ -79,9 +79,17 @@ pub fn shared_line(first: Point, second: Point) -> Line? {
   if down.abs() == right.abs() { :diagonal } else { none }
 }
 
+pub spec fn comes_before(first: Point, second: Point) -> Bool {
+  first.row < second.row or (first.row == second.row and first.column < second.column)
+}
+
 // Returns the squares in reading order.
 pub fn squares(side: Side) -> List<Point> {
   claim every point in result { is_square(side, point) }
+  claim result.size == side * side
+  claim every i in 0..result.size {
+    every j in 0..i { comes_before(result[j], result[i]) }
+  }
 
   List.filled_by(side * side, at => Point { row: at / side, column: at % side })
 }

@@ -30,11 +30,19 @@ pub spec fn is_unambiguous(side: Side, clues: [Clue]) -> Bool {
   }
 }
 
+pub spec fn is_in_reading_order(clues: [Clue]) -> Bool {
+  every i in 0..clues.size {
+    every j in 0..i { board.comes_before(clues[j].square, clues[i].square) }
+  }
+}
+
 // Returns a number for every square, in reading order.
 pub fn count_all(side: Side, arrows: [Arrow]) -> List<Clue> {
   claim every clue in result {
     board.is_square(side, clue.square) and is_exact(clue, arrows)
   }
+
+  claim result.size == side * side and is_in_reading_order(result)
 
   board.squares(side)
     .map(square => Clue { square, count: arrows.count(arrow => arrow.points_through(square)) })

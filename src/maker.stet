@@ -2,7 +2,7 @@
 import random { Rng }
 import ./board { Arrow, Side }
 import ./clues { Clue, fits, is_unambiguous }
-import ./reasoning { Choices, Method, allows, gets_stuck }
+import ./reasoning { Choices, Method, allows, gets_stuck, is_needed }
 import ./solver
 
 pub table Grade | method: Method {
@@ -20,6 +20,8 @@ pub type Puzzle {
   // Every box has an arrow that points through a square, and every printed count is exact.
   claim fits(@side, @printed, @answer)
   claim every clue in @printed { board.is_square(@side, clue.square) }
+  // No square has two numbers, and the first deduction can go by their order.
+  claim clues.is_in_reading_order(@printed)
   // No other set of arrows fits.
   claim every other: List<Arrow> {
     if fits(@side, @printed, other) { other == @answer }
@@ -27,6 +29,8 @@ pub type Puzzle {
   // One number at a time finishes an easy grid. It can't finish a hard one, but comparing does.
   claim gets_stuck(@side, @printed, :one_at_a_time) == (@grade is :hard)
   claim not gets_stuck(@side, @printed, :comparing)
+  // No number can be spared.
+  claim every clue in @printed { is_needed(@side, @printed, clue, @grade.method) }
 
 pub fn make(side: Side, grade: Grade, seed: u64) -> Puzzle {
   claim result.side == side and result.grade == grade
@@ -37,6 +41,8 @@ pub fn make(side: Side, grade: Grade, seed: u64) -> Puzzle {
   loop {
     answer = choose_arrows(side, grade.method, edit rng)
     printed = erase_spare(side, clues.count_all(side, answer), grade.method, edit rng)
+    prove fits(side, printed, answer) and not gets_stuck(side, printed, grade.method)
+    prove clues.has_answer(side, printed)
     if grade is :easy or not solver.solves(side, printed, :one_at_a_time) {
       return Puzzle { side, grade, seed, printed, answer }
     }
@@ -75,14 +81,28 @@ fn erase_spare(side: Side, all: [Clue], method: Method, edit rng: Rng) -> List<C
   claim every clue in result { all.has(clue) }
   claim if is_unambiguous(side, all) { is_unambiguous(side, result) }
   claim if not gets_stuck(side, all, method) { not gets_stuck(side, result, method) }
+  claim if clues.has_answer(side, all) {
+    every clue in result { is_needed(side, result, clue, method) }
+  }
+
+  claim if clues.is_in_reading_order(all) { clues.is_in_reading_order(result) }
 
   var order = copy all, kept = copy all
   rng.shuffle(edit order)
 
   // Zeros are so useful that nearly every puzzle would open with one, unless they're tried first.
   order.sort_by(clue => clue.count != 0)
-  for candidate in order {
+  for at, candidate in order {
+    invariant every clue in kept { all.has(clue) }
+    invariant if clues.has_answer(side, all) {
+      every tried in order[..at] {
+        if kept.has(tried) { is_needed(side, kept, tried, method) }
+      }
+    }
+
     fewer = kept.filter(clue => clue != candidate)
+    prove if clues.has_answer(side, all) { clues.has_answer(side, fewer) }
+    proof reasoning.still_needed_among_fewer(side, fewer, kept, method)
     if solver.solves(side, fewer, method) { kept = fewer }
   }
 

@@ -107,3 +107,31 @@ pub spec fn gets_stuck(side: Side, printed: [Clue], method: Method) -> Bool {
     is_border(side, choices) and is_undecided(choices) and is_stuck(choices, printed, method)
   }
 }
+
+// Whether the method gets stuck without this number.
+pub spec fn is_needed(side: Side, printed: [Clue], clue: Clue, method: Method) -> Bool {
+  gets_stuck(side, printed.filter(other => other != clue), method)
+}
+
+proof fn still_stuck_with_fewer(side: Side, fewer: [Clue], more: [Clue], method: Method) {
+  require every clue in fewer { more.has(clue) }
+  claim if gets_stuck(side, more, method) { gets_stuck(side, fewer, method) }
+
+  prove every choices: Choices {
+    if is_stuck(choices, more, method) { is_stuck(choices, fewer, method) }
+  }
+}
+
+pub proof fn still_needed_among_fewer(side: Side, fewer: [Clue], more: [Clue], method: Method) {
+  require every clue in fewer { more.has(clue) }
+  claim every clue: Clue {
+    if is_needed(side, more, clue, method) { is_needed(side, fewer, clue, method) }
+  } by {
+    still_stuck_with_fewer(
+      side,
+      fewer.filter(other => other != clue),
+      more.filter(other => other != clue),
+      method,
+    )
+  }
+}
