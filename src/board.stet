@@ -135,7 +135,7 @@ pub fn arrows_from(side: Side, box: Point) -> List<Arrow> {
     result.has(arrow) == (arrow.box == box and enters_grid(side, arrow))
   }
 
-  claim result.size > 0
+  claim result.size >= 2
   claim every i in 0..result.size {
     every j in 0..i { result[i] != result[j] }
   }

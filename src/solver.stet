@@ -69,6 +69,7 @@ pub spec fn has_no_repeats(choices: [List<Arrow>]) -> Bool {
 
 pub fn all_choices(side: Side) -> Choices {
   claim reasoning.is_border(side, result) and has_no_repeats(result)
+  claim reasoning.is_undecided(result)
   claim every other: Choices {
     if reasoning.is_border(side, other) { is_within(other, result) }
   }
@@ -305,7 +306,7 @@ pub fn deduce(side: Side, printed: [Clue], method: Method) -> Choices {
     exhaust(edit choices, singles(unfinished) + pairs(unfinished))
     prove if has_no_empty_box(choices) { is_stuck(choices, printed, :comparing) } by {
       within_has_no_empty_box(choices, alone)
-      prove is_stuck(choices, unfinished, :comparing)
+      spent_is_stuck(choices, unfinished, singles(unfinished) + pairs(unfinished))
       finished_numbers_show_nothing(alone, choices, printed, unfinished)
     }
   } else if method is :comparing {
@@ -336,6 +337,10 @@ pub fn Evidence.numbers(self) -> List<Clue> {
   }
 }
 
+pub spec fn Evidence.rules_out(self, choices: [List<Arrow>], arrow: Arrow) -> Bool {
+  any at, open in choices { open.has(arrow) and not @permits(choices, at, arrow) }
+}
+
 // Returns the solver's first step on an empty border, or none if it can't begin.
 pub fn first_deduction(side: Side, printed: [Clue]) -> Deduction? {
   // The step is right: no answer has an arrow that it rules out.
@@ -347,14 +352,52 @@ pub fn first_deduction(side: Side, printed: [Clue]) -> Deduction? {
     }
   }
 
-  start = all_choices(side)
-  for evidence in singles(printed) + pairs(printed) {
-    var left = copy start
-    if narrow(edit left, evidence) {
-      return Deduction { evidence, ruled_out: missing_from(left, start) }
+  // It rules something out, by one printed number or by two on a line.
+  claim if result is some(step) {
+    step.ruled_out.size > 0 and step.evidence.is_from(printed, :comparing)
+  }
+
+  // Those numbers are enough, whatever the others are.
+  claim if result is some(step) {
+    every answer: List<Arrow> {
+      if fits(side, step.evidence.numbers(), answer) {
+        every arrow in step.ruled_out { not answer.has(arrow) }
+      }
     }
   }
 
+  // It lists all that they rule out, and nothing else.
+  claim if result is some(step) {
+    every arrow: Arrow {
+      step.ruled_out.has(arrow) == step.evidence.rules_out(all_choices(side), arrow)
+    }
+  }
+
+  // It comes from the first number that shows anything, and from a pair only if there's none.
+  claim match result?.evidence {
+    some(:one(clue)) => any at, own in printed {
+      own == clue and is_stuck(all_choices(side), printed[..at], :one_at_a_time)
+    }
+    some(:pair(_, _)) => is_stuck(all_choices(side), printed, :one_at_a_time)
+    none => is_stuck(all_choices(side), printed, :comparing)
+  }
+
+  start = all_choices(side)
+  all_evidence = singles(printed) + pairs(printed)
+  for at, evidence in all_evidence {
+    invariant every earlier in all_evidence[..at] { earlier.is_spent(start) }
+
+    var left = copy start
+    if narrow(edit left, evidence) {
+      ruled_out = missing_from(left, start)
+      proof missing_are_ruled_out(side, evidence, start, left, ruled_out)
+      proof ruled_out_by_numbers(side, evidence, start, ruled_out)
+      proof spent_singles_are_stuck(start, printed[..min(at, printed.size)])
+      return Deduction { evidence, ruled_out }
+    }
+  }
+
+  proof spent_is_stuck(start, printed, all_evidence)
   none
 }
 
@@ -363,6 +406,10 @@ fn missing_from(left: Choices, start: Choices) -> List<Arrow> {
     if allows(left, answer) {
       every arrow in result { not answer.has(arrow) }
     }
+  }
+
+  claim every arrow: Arrow {
+    result.has(arrow) == (is_open(start, arrow) and not is_open(left, arrow))
   }
 
   start.flat_map(arrows => arrows).filter(arrow => not left.any(kept => kept.has(arrow)))

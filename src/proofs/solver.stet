@@ -259,3 +259,121 @@ proof fn stuck_is_spent(
   require is_stuck(choices, printed, method), evidence.is_from(printed, method)
   claim evidence.is_spent(choices)
 }
+
+proof fn spent_singles_are_stuck(choices: [List<Arrow>], printed: [Clue]) {
+  require every clue in printed { Evidence.one(clue).is_spent(choices) }
+  claim is_stuck(choices, printed, :one_at_a_time)
+}
+
+// A pair is only listed one way round, and a number needs no comparing with itself.
+proof fn spent_is_stuck(choices: [List<Arrow>], printed: [Clue], all_evidence: [Evidence]) {
+  require every evidence in all_evidence { evidence.is_spent(choices) }
+  require every clue in printed { all_evidence.has(:one(clue)) }
+  require every i, first in printed {
+    every j in i + 1..printed.size {
+      if board.are_in_line(first.square, printed[j].square) {
+        all_evidence.has(:pair(first, printed[j]))
+      }
+    }
+  }
+
+  claim is_stuck(choices, printed, :comparing)
+
+  prove every at, open in choices {
+    every arrow in open { reasoning.is_safe(choices, at, arrow, printed, :comparing) }
+  } by {
+    prove every evidence in all_evidence { evidence.permits(choices, at, arrow) }
+    prove every clue in printed { reasoning.can_meet(choices, at, arrow, clue) }
+    prove every i, ahead in printed {
+      every j, behind in printed {
+        if board.are_in_line(ahead.square, behind.square) {
+          reasoning.can_lead(choices, at, arrow, ahead, behind)
+        }
+      }
+    } by {
+      if i < j {
+        prove Evidence.pair(ahead, behind).permits(choices, at, arrow)
+      }
+
+      if j < i {
+        prove Evidence.pair(behind, ahead).permits(choices, at, arrow)
+      }
+    }
+  }
+}
+
+spec fn is_open(choices: [List<Arrow>], arrow: Arrow) -> Bool {
+  any open in choices { open.has(arrow) }
+}
+
+proof fn missing_are_ruled_out(
+  side: Side,
+  evidence: Evidence,
+  start: Choices,
+  left: [List<Arrow>],
+  missing: [Arrow],
+) {
+  require reasoning.is_border(side, start), left != start, left.size == start.size
+  require every at, open in start {
+    left[at] == open.filter(arrow => evidence.is_in_reach(start, at, arrow))
+  }
+
+  require every arrow: Arrow {
+    missing.has(arrow) == (is_open(start, arrow) and not is_open(left, arrow))
+  }
+
+  claim every arrow: Arrow { missing.has(arrow) == evidence.rules_out(start, arrow) }
+  claim missing.size > 0
+
+  prove every at, open in start {
+    every arrow in open { missing.has(arrow) == not evidence.permits(start, at, arrow) }
+  } by {
+    prove every other, kept in left {
+      if kept.has(arrow) { other == at }
+    } by {
+      prove start[other].has(arrow)
+      prove board.box_at(side, other) == board.box_at(side, at)
+    }
+
+    prove is_open(left, arrow) == evidence.is_in_reach(start, at, arrow)
+    if evidence.is_in_reach(start, at, arrow) { in_reach_is_permitted(evidence, start, at, arrow) }
+    if evidence.permits(start, at, arrow) { permitted_is_in_reach(evidence, start, at, arrow) }
+  }
+
+  prove if missing.size == 0 {
+    every at, open in start { left[at] == open }
+  } by {
+    prove every at, open in start { left[at] == open } by {
+      prove every arrow in open { evidence.is_in_reach(start, at, arrow) } by {
+        prove not missing.has(arrow)
+        permitted_is_in_reach(evidence, start, at, arrow)
+      }
+
+      filter_all(open, arrow => evidence.is_in_reach(start, at, arrow))
+    }
+  }
+}
+
+proof fn ruled_out_by_numbers(side: Side, evidence: Evidence, start: Choices, ruled_out: [Arrow]) {
+  require reasoning.is_border(side, start)
+  require every answer: List<Arrow> {
+    if clues.fills_border(side, answer) { allows(start, answer) }
+  }
+
+  require every arrow in ruled_out { evidence.rules_out(start, arrow) }
+  claim every answer: List<Arrow> {
+    if fits(side, evidence.numbers(), answer) {
+      every arrow in ruled_out { not answer.has(arrow) }
+    }
+  } by {
+    prove every at, arrow in answer { not evidence.rules_out(start, arrow) } by {
+      prove completes(start, at, arrow, answer)
+      prove evidence.permits(start, at, arrow)
+      prove every other, open in start {
+        if open.has(arrow) { other == at }
+      } by {
+        prove board.box_at(side, other) == board.box_at(side, at)
+      }
+    }
+  }
+}
