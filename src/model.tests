@@ -46,6 +46,10 @@ pub fn passes(trail: Trail, clue: Clue) -> Bool {
   trail.has((Int(clue.square.row), Int(clue.square.column)))
 }
 
+pub fn boxes_that_reach(side: Int, clue: Clue) -> Int {
+  trails(side).count(own => own.any(trail => passes(trail, clue)))
+}
+
 // Whether the boxes can give this one number its count, if the others are ignored.
 fn can_meet(boxes: [List<Trail>], clue: Clue) -> Bool {
   must = boxes.count(own => own.all(trail => passes(trail, clue)))

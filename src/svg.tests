@@ -145,6 +145,25 @@ test "the highlighted numbers alone show that no crossed direction can be right"
   }
 }
 
+test "the key circles, crosses and describes the whole of the first deduction" (
+  side: SmallSide,
+  grade: Grade,
+  seed: u64,
+) {
+  puzzle = maker.make(side, grade, seed)
+  key = key_page(puzzle)
+  first = solver.first_deduction(side, puzzle.printed) else panic("stuck")
+  circled = first.evidence.numbers()
+  expect reading.highlighted(key) == circled.map(clue => clue.square)
+  expect Set.of(reading.crosses(key)) == model.aims(first.ruled_out)
+
+  counts = circled.map(clue => "{clue.count}").join(" and ")
+  expect reading.caption(key).starts_with("Start with the circled {counts}.")
+  if circled is [clue] and clue.count > 0 {
+    expect reading.caption(key).contains("Only {model.boxes_that_reach(side, clue)} boxes can")
+  }
+}
+
 test "the key explains each kind of first deduction" {
   expect explain(:one(sketch.numbers("0")[0]))
     == ["Start with the circled 0. No arrow may point through it."]
@@ -156,6 +175,10 @@ test "the key explains each kind of first deduction" {
     "Start with the circled 1 and 5. An arrow along their diagonal counts for both,",
     "so their other lines have to make up the difference of 4.",
   ]
+  (in_row, in_column) = (sketch.numbers("7.1"), sketch.numbers("7/1"))
+  expect explain(:pair(in_row[0], in_row[1])).join(" ").contains("their row counts")
+  expect explain(:pair(in_column[0], in_column[1])).join(" ").contains("their column counts")
+  expect explain(:pair(in_row[0], in_row[1]))[1].ends_with("difference of 6.")
   expect reading.caption(key_page(maker.make(6, :easy, 1)))
     == "Start with the circled 0. No arrow may point through it. That rules out each direction marked ×."
 }
