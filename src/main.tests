@@ -1,5 +1,5 @@
 // These tests run the real main on a simulated machine.
-import server/scenarios { CommandResult, read_file, run_command }
+import server/scenarios { CommandResult, read_file, run_command, write_file }
 
 fn with_tool(scene: fn()) {
   scenarios.run(
@@ -27,6 +27,17 @@ test "with no options, it saves a hard grid of 6 under a seed that makes it agai
     expect run_command("--seed {seed} --out again").exit_code == 0
     expect read_file(name) is some(page) and read_file("again/{name}") == page
     expect run_command("").stdout.lines()[0] != name
+  })
+}
+
+test "saving replaces files of the same name" with scenarios {
+  with_tool(() => {
+    write_file("arrows-3-easy-2.svg", "stale")
+    write_file("arrows-3-easy-2-key.svg", "stale")
+    expect run_command("--size 3 --grade easy --seed 2").exit_code == 0
+    puzzle = maker.make(3, :easy, 2)
+    expect read_file("arrows-3-easy-2.svg") == svg.puzzle_page(puzzle)
+    expect read_file("arrows-3-easy-2-key.svg") == svg.key_page(puzzle)
   })
 }
 

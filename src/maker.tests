@@ -1,4 +1,5 @@
 import ./model
+import ./sketch
 
 type SmallSide = Int where 2 <= it <= 7  // One more than the default.
 
@@ -57,6 +58,11 @@ test "the model agrees with a default grid's answer and its grade" {
 test "a seed repeats its puzzle, and other seeds give others" {
   expect make(5, :hard, 7) == make(5, :hard, 7)
   expect Set.of([1, 2, 3, 4, 5].map(seed => make(5, :hard, u64(seed)).answer)).size == 5
+}
+
+// A magazine prints the seed, and may want that puzzle's key again long after.
+test "a seed still gives the puzzle that it used to" {
+  expect make(6, :hard, 3).printed == sketch.numbers("..1..2/2..224/....../..5.../..5.../.24..3")
 }
 
 test "hard puzzles open in different ways" {
