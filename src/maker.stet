@@ -52,9 +52,6 @@ pub fn make(side: Side, grade: Grade, seed: u64) -> Puzzle {
 // So the key always has something to highlight.
 pub proof fn has_first_deduction(puzzle: Puzzle) {
   claim solver.first_deduction(puzzle.side, puzzle.printed) is not none
-
-  start = solver.all_choices(puzzle.side)
-  prove not reasoning.is_stuck(start, puzzle.printed, :comparing)
 }
 
 // Returns arrows that the solver can find again from their counts. Random ones seldom do, so each

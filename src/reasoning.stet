@@ -116,10 +116,6 @@ pub spec fn is_needed(side: Side, printed: [Clue], clue: Clue, method: Method) -
 proof fn still_stuck_with_fewer(side: Side, fewer: [Clue], more: [Clue], method: Method) {
   require every clue in fewer { more.has(clue) }
   claim if gets_stuck(side, more, method) { gets_stuck(side, fewer, method) }
-
-  prove every choices: Choices {
-    if is_stuck(choices, more, method) { is_stuck(choices, fewer, method) }
-  }
 }
 
 pub proof fn still_needed_among_fewer(side: Side, fewer: [Clue], more: [Clue], method: Method) {

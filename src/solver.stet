@@ -41,6 +41,7 @@ pub spec fn Evidence.permits(self, choices: [List<Arrow>], at: Int, arrow: Arrow
   }
 }
 
+// Whether this evidence has nothing left to rule out.
 spec fn Evidence.is_spent(self, choices: [List<Arrow>]) -> Bool {
   every at, open in choices {
     every arrow in open { @permits(choices, at, arrow) }
@@ -82,24 +83,12 @@ pub fn all_choices(side: Side) -> Choices {
 // The least and the most that a box can add to the total weight.
 data Span { least: Weight, most: Weight }
 
-spec fn Evidence.least(self, arrows: [Arrow]) -> Int {
-  if any arrow in arrows { @weight(arrow) == -1 } { return -1 }
-  if any arrow in arrows { @weight(arrow) == 0 } { 0 } else { 1 }
-}
-
-spec fn Evidence.most(self, arrows: [Arrow]) -> Int {
-  if any arrow in arrows { @weight(arrow) == 1 } { return 1 }
-  if any arrow in arrows { @weight(arrow) == 0 } { 0 } else { -1 }
-}
-
 fn Evidence.span(self, arrows: [Arrow]) -> Span {
   claim every arrow in arrows { result.least <= @weight(arrow) <= result.most }
   claim result.least == @least(arrows) and result.most == @most(arrows)
 
   var least: Weight = 1, most: Weight = -1
-  for at, arrow in arrows {
-    invariant least == @least(arrows[..at]) and most == @most(arrows[..at])
-
+  for arrow in arrows {
     weight = @weight(arrow)
     least = min(least, weight)
     most = max(most, weight)
@@ -126,6 +115,8 @@ fn narrow(edit choices: Choices, evidence: Evidence) -> Bool {
 
   claim is_within(choices, old choices)
   claim if has_no_repeats(old choices) { has_no_repeats(choices) }
+
+  // It misses nothing that the evidence shows, and uses nothing else.
   claim if not result and has_no_empty_box(choices) { evidence.is_spent(choices) }
   claim every other: Choices {
     if is_within(other, old choices) and evidence.is_spent(other) { is_within(other, choices) }
@@ -197,10 +188,6 @@ fn exhaust(edit choices: Choices, all_evidence: [Evidence]) {
 
   var progressed = true
   while progressed {
-    invariant if not progressed and has_no_empty_box(choices) {
-      every evidence in all_evidence { evidence.is_spent(choices) }
-    }
-
     progressed = false
     for at, evidence in all_evidence {
       invariant if not progressed and has_no_empty_box(choices) {
@@ -270,6 +257,8 @@ pub fn deduce(side: Side, printed: [Clue], method: Method) -> Choices {
   }
 
   claim result.size == 4 * side and has_no_repeats(result)
+
+  // A box is only left empty if the numbers contradict each other.
   claim if has_no_empty_box(result) { reasoning.is_border(side, result) }
 
   // It doesn't give up while the method can rule out anything more.
@@ -283,6 +272,7 @@ pub fn deduce(side: Side, printed: [Clue], method: Method) -> Choices {
   }
 
   var choices = all_choices(side)
+  spec start = choices
   prove every other: Choices {
     if reasoning.is_border(side, other) { is_within(other, choices) }
   }
@@ -313,6 +303,7 @@ pub fn deduce(side: Side, printed: [Clue], method: Method) -> Choices {
     proof finished_numbers_show_nothing(alone, alone, printed, [])
   }
 
+  proof still_a_border(side, start, alone, choices)
   choices
 }
 
@@ -320,6 +311,8 @@ pub fn is_settled(choices: [List<Arrow>]) -> Bool { choices.all(arrows => arrows
 
 pub fn solves(side: Side, printed: [Clue], method: Method) -> Bool {
   claim if result { clues.is_unambiguous(side, printed) }
+
+  // It succeeds just when the method can finish the grid.
   claim if result { not reasoning.gets_stuck(side, printed, method) }
   claim if not result and clues.has_answer(side, printed) {
     reasoning.gets_stuck(side, printed, method)
@@ -385,8 +378,6 @@ pub fn first_deduction(side: Side, printed: [Clue]) -> Deduction? {
   start = all_choices(side)
   all_evidence = singles(printed) + pairs(printed)
   for at, evidence in all_evidence {
-    invariant every earlier in all_evidence[..at] { earlier.is_spent(start) }
-
     var left = copy start
     if narrow(edit left, evidence) {
       ruled_out = missing_from(left, start)

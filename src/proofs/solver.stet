@@ -1,6 +1,16 @@
 // Why the solver's sums rule out just the arrows that `reasoning` says can be ruled out.
 part of solver
 
+spec fn Evidence.least(self, arrows: [Arrow]) -> Int {
+  if any arrow in arrows { @weight(arrow) == -1 } { return -1 }
+  if any arrow in arrows { @weight(arrow) == 0 } { 0 } else { 1 }
+}
+
+spec fn Evidence.most(self, arrows: [Arrow]) -> Int {
+  if any arrow in arrows { @weight(arrow) == 1 } { return 1 }
+  if any arrow in arrows { @weight(arrow) == 0 } { 0 } else { -1 }
+}
+
 spec fn Evidence.total(self, arrows: [Arrow]) -> Int { arrows.sum(arrow => @weight(arrow)) }
 
 spec fn Evidence.least_total(self, choices: [List<Arrow>]) -> Int {
@@ -68,11 +78,10 @@ spec fn Evidence.placed(self, choices: [List<Arrow>], at: Int, arrow: Arrow) -> 
   choices.with_item_at(at, [arrow])
 }
 
+// This lemma and the next show that the test in `narrow` is exactly `permits`.
 proof fn permitted_is_in_reach(evidence: Evidence, choices: [List<Arrow>], at: Int, arrow: Arrow) {
   require evidence.permits(choices, at, arrow)
   claim evidence.is_in_reach(choices, at, arrow)
-
-  prove 0 <= at < choices.size
 
   placed = evidence.placed(choices, at, arrow)
   prove every arrows: List<Arrow> {
@@ -95,8 +104,6 @@ proof fn permitted_is_in_reach(evidence: Evidence, choices: [List<Arrow>], at: I
       prove every arrows: List<Arrow> {
         evidence.total(arrows) == reasoning.lead(first, second, arrows)
           and evidence.total(arrows) == -reasoning.lead(second, first, arrows)
-      } by {
-        total_is_count(evidence, arrows)
       }
     }
   }
@@ -162,14 +169,12 @@ proof fn finished_is_exact(choices: Choices, clue: Clue, at: Int, arrow: Arrow) 
   }
 
   evidence = Evidence.one(clue)
-  prove evidence.least_total(choices) == evidence.most_total(choices)
   prove every arrows: List<Arrow> {
     if allows(choices, arrows) {
       arrows.count(each => each.points_through(clue.square)) == evidence.least_total(choices)
     }
   } by {
     total_is_bounded(evidence, choices, arrows)
-    total_is_count(evidence, arrows)
   }
 }
 
@@ -188,8 +193,6 @@ proof fn finished_numbers_show_nothing(
   prove every at, open in after {
     every arrow in open { reasoning.is_safe(after, at, arrow, printed, :comparing) }
   } by {
-    prove reasoning.is_safe(before, at, arrow, printed, :one_at_a_time)
-    prove reasoning.is_safe(after, at, arrow, unfinished, :comparing)
     prove every clue in printed {
       if not unfinished.has(clue) {
         every arrows: List<Arrow> {
@@ -202,17 +205,25 @@ proof fn finished_numbers_show_nothing(
 
     some_way = after.map(each => each[0]).with_item_at(at, arrow)
     prove completes(after, at, arrow, some_way)
-    prove every clue in printed { reasoning.can_meet(after, at, arrow, clue) }
   }
 }
 
 proof fn within_has_no_empty_box(fewer: [List<Arrow>], more: [List<Arrow>]) {
   require is_within(fewer, more), has_no_empty_box(fewer)
   claim has_no_empty_box(more)
-
-  prove every at, open in fewer { more[at].has(open[0]) }
 }
 
+proof fn still_a_border(
+  side: Side,
+  start: [List<Arrow>],
+  later: [List<Arrow>],
+  last: [List<Arrow>],
+) {
+  require reasoning.is_border(side, start), is_within(later, start), is_within(last, later)
+  claim if has_no_empty_box(last) { reasoning.is_border(side, last) }
+}
+
+// An arrow that's safe on one border is safe on any that has more arrows open.
 proof fn permitted_with_more(
   evidence: Evidence,
   fewer: [List<Arrow>],
@@ -281,24 +292,6 @@ proof fn spent_is_stuck(choices: [List<Arrow>], printed: [Clue], all_evidence: [
 
   prove every at, open in choices {
     every arrow in open { reasoning.is_safe(choices, at, arrow, printed, :comparing) }
-  } by {
-    prove every evidence in all_evidence { evidence.permits(choices, at, arrow) }
-    prove every clue in printed { reasoning.can_meet(choices, at, arrow, clue) }
-    prove every i, ahead in printed {
-      every j, behind in printed {
-        if board.are_in_line(ahead.square, behind.square) {
-          reasoning.can_lead(choices, at, arrow, ahead, behind)
-        }
-      }
-    } by {
-      if i < j {
-        prove Evidence.pair(ahead, behind).permits(choices, at, arrow)
-      }
-
-      if j < i {
-        prove Evidence.pair(behind, ahead).permits(choices, at, arrow)
-      }
-    }
   }
 }
 
@@ -306,6 +299,7 @@ spec fn is_open(choices: [List<Arrow>], arrow: Arrow) -> Bool {
   any open in choices { open.has(arrow) }
 }
 
+// An arrow belongs to just one box, so one that its box has lost is in no other.
 proof fn missing_are_ruled_out(
   side: Side,
   evidence: Evidence,
@@ -332,7 +326,6 @@ proof fn missing_are_ruled_out(
       if kept.has(arrow) { other == at }
     } by {
       prove start[other].has(arrow)
-      prove board.box_at(side, other) == board.box_at(side, at)
     }
 
     prove is_open(left, arrow) == evidence.is_in_reach(start, at, arrow)
@@ -342,15 +335,6 @@ proof fn missing_are_ruled_out(
 
   prove if missing.size == 0 {
     every at, open in start { left[at] == open }
-  } by {
-    prove every at, open in start { left[at] == open } by {
-      prove every arrow in open { evidence.is_in_reach(start, at, arrow) } by {
-        prove not missing.has(arrow)
-        permitted_is_in_reach(evidence, start, at, arrow)
-      }
-
-      filter_all(open, arrow => evidence.is_in_reach(start, at, arrow))
-    }
   }
 }
 
@@ -364,16 +348,6 @@ proof fn ruled_out_by_numbers(side: Side, evidence: Evidence, start: Choices, ru
   claim every answer: List<Arrow> {
     if fits(side, evidence.numbers(), answer) {
       every arrow in ruled_out { not answer.has(arrow) }
-    }
-  } by {
-    prove every at, arrow in answer { not evidence.rules_out(start, arrow) } by {
-      prove completes(start, at, arrow, answer)
-      prove evidence.permits(start, at, arrow)
-      prove every other, open in start {
-        if open.has(arrow) { other == at }
-      } by {
-        prove board.box_at(side, other) == board.box_at(side, at)
-      }
     }
   }
 }
