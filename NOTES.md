@@ -5,15 +5,17 @@
 - "Erases as many as its solver can spare" is read as: no printed number can go without the solver
   getting stuck. Erasing in another order might leave fewer numbers.
 - "Comparing overlapping lines" is read as: subtracting two numbers that share a row, a column or a
-  diagonal, so that the arrows on the shared line cancel out.
+  diagonal, so that the arrows on the shared line cancel out. An arrow is ruled out if it would leave
+  the difference too high or too low to reach. The solver makes no use of odd and even.
 
 ## Rules that must always hold
 1. Every border box takes one arrow, and every arrow points through at least one square.
 2. Every printed number is exactly the count of arrows that point through it, including zeros.
 3. Only one set of arrows fits.
 4. A grid is graded hard only if the solver gets stuck when it considers one number at a time.
-5. No number is printed that the solver could spare.
-6. The key shows the arrows that fit, and highlights the numbers that give the first deduction.
+5. The solver finishes every puzzle: an easy one by single numbers, and a hard one with comparisons.
+6. No number is printed that the solver could spare.
+7. The key shows the arrows that fit, and highlights the numbers that give the first deduction.
 
 ## Other rules
 - The four corners of the border aren't boxes, so a box next to one has two directions and not three.

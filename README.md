@@ -27,25 +27,43 @@ second, one of 20 a few seconds, and one of 30 up to two minutes.
 
 ## How far it can be trusted
 
-**Proved,** for every puzzle that the maker returns:
+**Proved,** for every puzzle that the maker returns, of any size:
 - Every border box has one arrow, which points through at least one square.
-- Every number is exactly the count of arrows through its square, including zeros.
+- Every number is exactly the count of arrows through its square, including zeros. No square has two.
 - No other set of arrows fits those numbers.
-- The first deduction never rules out an arrow of the answer.
+- One number at a time finishes an easy grid.
+- One number at a time can't finish a hard grid. It comes to a border with a box still undecided,
+  where each number, taken alone, can get its count with any arrow that's left. Comparing two numbers
+  on a line does finish it.
+- No number can be spared: without any one of them, the grade's way of solving gets stuck.
+- There's a first deduction, and it rules out at least one arrow and none of the answer's. What it
+  rules out is just what its one or two printed numbers show on an empty border. It comes from the
+  first number that shows anything alone, and from two on a line only if there's none.
 
-**Checked on every run:** a grid is graded hard only if the solver gets stuck on it, one number at a
-time. It's proved that this check can't be skipped.
+The maker gets there by checking each grid with its solver, on every run, and drawing again if it has
+to. It's proved that those checks can't be skipped, and that the solver neither gives up early nor uses
+more than the grade allows. src/reasoning.stet says what "stuck" means, without the solver's code.
 
-**Only tested,** on generated grids of 2 to 5:
-- That solver misses nothing that a single number can show, and it finishes every easy grid. Both are
-  compared with a separate, plain model.
-- The solver can't spare any printed number.
-- The pages show the numbers and arrows that were made. The tests read them back from the SVG and
-  follow each arrow, on grids of 20 too.
-- The circled numbers are enough for the deduction that the key shows.
+**Where the proofs stop:**
+- They end at the puzzle and its first deduction, and don't cover the pages or the files.
+- They don't say that the maker's search ends, or that it never panics.
+- A comparison only asks whether the difference is too high or too low to reach. A cleverer solver
+  might spare more numbers, and so might erasing in another order.
+- They take the eight directions from a table, which is only tested.
+
+**Only tested:**
+- On generated grids of 2 to 7, a separate, plain model agrees about the one answer, the grade, the
+  numbers that can't be spared and the arrows that the solver leaves.
+- On those grids, the pages show the numbers, arrows, circles and crosses that were made, and the
+  caption names the circled numbers. The tests read them back from the SVG, and take each arrow's
+  direction from its outline. On grids of 20, a script follows the arrows by their rotation.
+- The board fits its page, on grids of 2 to 9 and of 20. No test renders a page, so none covers its
+  colors or the width of its text.
+- The command's options, files and exit codes, and that a seed repeats its puzzle.
 - The maker's search ends.
 
 ## The code
 
 In src/, `board` has the geometry and `clues` says what fits. `solver` makes deductions, `maker` uses
-it to build a puzzle, `svg` draws the pages, and `main` is the command.
+it to build a puzzle, `svg` draws the pages, and `main` is the command. `reasoning` defines what the
+numbers can show, and `proofs/solver` has the lemmas that tie the solver to that.
