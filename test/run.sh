@@ -10,3 +10,10 @@ grep -q '6 × 6 · hard · no. 1' arrows-6-hard-1.svg
 "$PROGRAM" --seed 1 --out again > /dev/null
 cmp arrows-6-hard-1.svg again/arrows-6-hard-1.svg
 cmp arrows-6-hard-1-key.svg again/arrows-6-hard-1-key.svg
+
+# The folder may be a link to another place, such as a shared disk.
+mkdir desk disk
+cd desk
+ln -s ../disk issue
+"$PROGRAM" --seed 1 --out issue > /dev/null
+cmp ../arrows-6-hard-1.svg ../disk/arrows-6-hard-1.svg
