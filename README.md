@@ -20,7 +20,7 @@ The last one saves `arrows-8-easy-42.svg` and `arrows-8-easy-42-key.svg`, and pr
 | `--size N` | 6 | Squares along each side, from 2 up |
 | `--grade easy` or `hard` | hard | An easy grid can be solved one number at a time. A hard one can't, and needs two numbers on the same row, column or diagonal to be compared. Neither needs a guess |
 | `--seed N` | random | The same size, grade and seed give the same puzzle. All three are printed on the page |
-| `-o`, `--out FOLDER` | `.` | Where to save. It's made if it's missing |
+| `-o`, `--out FOLDER` | `.` | Where to save. It's made if it's missing, and may be a link |
 
 It exits with 2 for a wrong option, and with 1 if it can't save. A hard grid of 12 takes about half a
 second, one of 20 a few seconds, and one of 30 up to two minutes.
@@ -59,7 +59,8 @@ more than the grade allows. src/reasoning.stet says what "stuck" means, without 
   direction from its outline. On grids of 20, a script follows the arrows by their rotation.
 - The board fits its page, on grids of 2 to 9 and of 20. No test renders a page, so none covers its
   colors or the width of its text.
-- The command's options, files and exit codes, and that a seed repeats its puzzle.
+- The command's options, files and exit codes, and that a seed repeats its puzzle. A script checks
+  that the pages land where the folder's name leads, through links too.
 - The maker's search ends.
 
 ## The code
