@@ -44,9 +44,11 @@ The maker gets there by checking each grid with its solver, on every run, and dr
 to. It's proved that those checks can't be skipped, and that the solver neither gives up early nor uses
 more than the grade allows. src/reasoning.stet says what "stuck" means, without the solver's code.
 
+It's also proved that the command never panics, whatever its options are.
+
 **Where the proofs stop:**
-- They end at the puzzle and its first deduction, and don't cover the pages or the files.
-- They don't say that the maker's search ends, or that it never panics.
+- They end at the puzzle and its first deduction, and don't cover what's on the pages or in the files.
+- They don't say that the maker's search ends, or that there's enough memory for it.
 - A comparison only asks whether the difference is too high or too low to reach. A cleverer solver
   might spare more numbers, and so might erasing in another order.
 - They take the eight directions from a table, which is only tested.

@@ -117,6 +117,8 @@ spec fn box_index(side: Int, box: Point) -> Int {
 }
 
 pub fn box_at(side: Side, at: Int) -> Point {
+  require 0 <= at < 4 * side
+
   if at < side {
     Point { row: -1, column: at }
   } else if at < 2 * side {

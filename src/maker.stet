@@ -75,6 +75,7 @@ fn choose_arrows(side: Side, method: Method, edit rng: Rng) -> List<Arrow> {
 }
 
 fn draw(choices: Choices, edit rng: Rng) -> List<Arrow> {
+  proved require reasoning.has_no_empty_box(choices)
   claim allows(choices, result)
 
   choices.map(arrows => arrows[rng.below(arrows.size)])

@@ -57,6 +57,10 @@ pub fn key_page(puzzle: Puzzle) -> Text {
 
 // With the border still empty, a single number only helps if it's zero or as high as it can be.
 fn explain(evidence: Evidence) -> List<Text> {
+  proved require if evidence is :pair(first, second) {
+    board.are_in_line(first.square, second.square)
+  }
+
   match evidence {
     :one(clue) if clue.count == 0 => ["Start with the circled 0. No arrow may point through it."]
     :one(clue) => [
