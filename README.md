@@ -59,8 +59,10 @@ It's also proved that the command never panics, whatever its options are.
 - On those grids, the pages show the numbers, arrows, circles and crosses that were made, and the
   caption names the circled numbers. The tests read them back from the SVG, and take each arrow's
   direction from its outline. On grids of 20, a script follows the arrows by their rotation.
-- The board fits its page, on grids of 2 to 9 and of 20. No test renders a page, so none covers its
-  colors or the width of its text.
+- The board fits its page, on grids of 2 to 9 and of 20.
+- A script draws one default puzzle and its key in Chromium. Every shape has to show in black and
+  white, every mark has to stay in its square or box, and the text has to fit the page. It's skipped if
+  there's no Chromium, and it only tries the fonts that the machine has.
 - The command's options, files and exit codes, and that a seed repeats its puzzle. A script checks
   that the pages land where the folder's name leads, through links too.
 - The maker's search ends.

@@ -66,6 +66,18 @@ test "a zero is printed like any other number" {
   expect reading.numbers(puzzle_page(maker.make(6, :easy, 1))).any(clue => clue.count == 0)
 }
 
+test "the puzzle's page tells the reader every rule" {
+  caption = reading.caption(puzzle_page(maker.make(4, :hard, 1)))
+  expect caption.contains(
+    each(
+      "one arrow in every border box",
+      "straight or diagonally into the grid",
+      "how many arrows point through its square",
+      "through at least one square",
+    )
+  )
+}
+
 test "the puzzle's page gives nothing away" {
   drawn = puzzle_page(maker.make(4, :hard, 1))
   expect reading.group(drawn, each("arrows", "highlights", "crosses")).is_empty()
