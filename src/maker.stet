@@ -33,7 +33,7 @@ pub type Puzzle {
   claim every clue in @printed { is_needed(@side, @printed, clue, @grade.method) }
 
 pub fn make(side: Side, grade: Grade, seed: u64) -> Puzzle {
-  claim result.side == side and result.grade == grade
+  claim result.side == side and result.grade == grade and result.seed == seed
   claim solver.solves(side, result.printed, grade.method)
   claim if grade is :hard { not solver.solves(side, result.printed, :one_at_a_time) }
 
