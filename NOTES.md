@@ -1,12 +1,21 @@
 # Notes
 
 ## Open questions
+- Should an easy and a hard puzzle of the same size and seed have unrelated answers? Both start from
+  the same random arrows, and at size 6 over a third of seeds end with the very same answer, as seed 2
+  does. So one's key can give the other away. Mixing the grade into the seed would stop that, but would
+  change the puzzles of one grade for seeds that may already be in print.
+- What's the largest grid that the magazine needs? The spec gives none, so `--size` takes sizes that
+  would never finish. A limit would refuse those at once.
 - The spec names only the grade "hard". The other grade here is "easy", and there's none between.
 - "Erases as many as its solver can spare" is read as: no printed number can go without the solver
-  getting stuck. Erasing in another order might leave fewer numbers.
+  getting stuck, by the method of the puzzle's grade. Erasing in several orders and keeping the best
+  would often leave a few numbers fewer on a hard grid of 6, but would take longer and change what each
+  seed gives.
 - "Comparing overlapping lines" is read as: subtracting two numbers that share a row, a column or a
   diagonal, so that the arrows on the shared line cancel out. An arrow is ruled out if it would leave
-  the difference too high or too low to reach. The solver makes no use of odd and even.
+  the difference too high or too low to reach. The solver makes no use of odd and even, which would
+  spare a further number in fewer than one small hard puzzle in a hundred.
 
 ## Rules that must always hold
 1. Every border box takes one arrow, and every arrow points through at least one square.
@@ -14,13 +23,14 @@
 3. Only one set of arrows fits.
 4. A grid is graded hard only if the solver gets stuck when it considers one number at a time.
 5. The solver finishes every puzzle: an easy one by single numbers, and a hard one with comparisons.
-6. No number is printed that the solver could spare.
+6. No number is printed that the solver could spare, by the method of the puzzle's grade.
 7. The key shows the arrows that fit, and highlights the numbers that give the first deduction.
 
 ## Other rules
 - The four corners of the border aren't boxes, so a box next to one has two directions and not three.
 - The first deduction comes from the first number, in reading order, that shows anything alone. Only
-  if there's none does it come from a pair. So a hard puzzle may still open with a single number.
+  if there's none does it come from a pair, the first in that order. So a hard puzzle may still open
+  with a single number.
 - Zeros are tried for erasing before the other numbers, so that fewer puzzles open with one.
 - `--size` is limited only by what a list can hold. Time runs out long before that, and a huge size
   runs out of memory, which exits with 102.

@@ -22,7 +22,11 @@ The last one saves `arrows-8-easy-42.svg` and `arrows-8-easy-42-key.svg`, and pr
 | `--seed N` | random | The same size, grade and seed give the same puzzle. All three are printed on the page |
 | `-o`, `--out FOLDER` | `.` | Where to save. It's made if it's missing, and may be a link |
 
-It exits with 2 for a wrong option, and with 1 if it can't save. A hard grid of 12 takes about half a
+Give each puzzle in an issue its own seed. An easy and a hard grid of the same size and seed often
+have the same answer.
+
+It exits with 2 for a wrong option, and with 1 if it can't save. If it saves the pages but can't print
+their names, it exits with 101, or with 141 for a closed pipe. A hard grid of 12 takes about half a
 second, one of 20 a few seconds, and one of 30 up to two minutes.
 
 ## How far it can be trusted
@@ -51,6 +55,7 @@ It's also proved that the command never panics, whatever its options are.
 - They don't say that the maker's search ends, or that there's enough memory for it.
 - A comparison only asks whether the difference is too high or too low to reach. A cleverer solver
   might spare more numbers, and so might erasing in another order.
+- They don't say which pair gives the first deduction, if several could.
 - They take the eight directions from a table, which is only tested.
 
 **Only tested:**
