@@ -7,15 +7,6 @@
   change the puzzles of one grade for seeds that may already be in print.
 - What's the largest grid that the magazine needs? The spec gives none, so `--size` takes sizes that
   would never finish. A limit would refuse those at once.
-- The spec names only the grade "hard". The other grade here is "easy", and there's none between.
-- "Erases as many as its solver can spare" is read as: no printed number can go without the solver
-  getting stuck, by the method of the puzzle's grade. Erasing in several orders and keeping the best
-  would often leave a few numbers fewer on a hard grid of 6, but would take longer and change what each
-  seed gives.
-- "Comparing overlapping lines" is read as: subtracting two numbers that share a row, a column or a
-  diagonal, so that the arrows on the shared line cancel out. An arrow is ruled out if it would leave
-  the difference too high or too low to reach. The solver makes no use of odd and even, which would
-  spare a further number in fewer than one small hard puzzle in a hundred.
 
 ## Rules that must always hold
 1. Every border box takes one arrow, and every arrow points through at least one square.
@@ -27,6 +18,11 @@
 7. The key shows the arrows that fit, and highlights the numbers that give the first deduction.
 
 ## Other rules
+- Easy and hard are the only grades.
+- "As many as its solver can spare" means that no printed number can go without the solver getting
+  stuck. One order of erasing is enough, though another might leave fewer numbers.
+- Comparing means subtracting two numbers on a row, a column or a diagonal, and ruling out an arrow
+  that would leave their difference too high or too low. It makes no use of odd and even.
 - The four corners of the border aren't boxes, so a box next to one has two directions and not three.
 - The first deduction comes from the first number, in reading order, that shows anything alone. Only
   if there's none does it come from a pair, the first in that order. So a hard puzzle may still open
