@@ -60,6 +60,25 @@ test "a seed repeats its puzzle, and other seeds give others" {
   expect Set.of([1, 2, 3, 4, 5].map(seed => make(5, :hard, u64(seed)).answer)).size == 5
 }
 
+fn answers(side: Side, grade: Grade, first_seed: u64, count: Size) -> List<List<Arrow>> {
+  List.filled_by(count, at => make(side, grade, first_seed +% u64(at)).answer)
+}
+
+// Compares the first answer of each list, then the second, and so on.
+fn mean_boxes_alike(easy: [List<Arrow>], hard: [List<Arrow>]) -> F64 {
+  var alike = 0
+  for at, answer in easy { alike += answer.count(arrow => hard[at].has(arrow)) }
+  F64(alike) / F64(easy.size)
+}
+
+// Unrelated answers of this size agree in about 9 boxes of 24.
+test "an easy puzzle's key doesn't give away a hard one" {
+  easy = answers(6, :easy, 1, 200)
+  hard = answers(6, :hard, 1, 200)
+  expect easy.count(answer => hard.has(answer)) == 0
+  expect mean_boxes_alike(easy, hard) < 11.0
+}
+
 // A magazine prints the seed, and may want that puzzle's key again long after.
 test "a seed still gives the puzzle that it used to" {
   expect make(6, :hard, 3).printed == sketch.numbers("..1..2/2..224/....../..5.../..5.../.24..3")
