@@ -37,7 +37,7 @@ pub fn make(side: Side, grade: Grade, seed: u64) -> Puzzle {
   claim solver.solves(side, result.printed, grade.method)
   claim if grade is :hard { not solver.solves(side, result.printed, :one_at_a_time) }
 
-  var rng = random.new(seed)
+  var rng = starting_rng(grade, seed)
   loop {
     answer = choose_arrows(side, grade.method, edit rng)
     printed = erase_spare(side, clues.count_all(side, answer), grade.method, edit rng)
@@ -48,6 +48,8 @@ pub fn make(side: Side, grade: Grade, seed: u64) -> Puzzle {
     }
   }
 }
+
+fn starting_rng(_grade: Grade, seed: u64) -> Rng { random.new(seed) }
 
 // So the key always has something to highlight.
 pub proof fn has_first_deduction(puzzle: Puzzle) {

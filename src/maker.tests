@@ -79,6 +79,34 @@ test "an easy puzzle's key doesn't give away a hard one" {
   expect mean_boxes_alike(easy, hard) < 11.0
 }
 
+// By chance, the mean of so few pairs strays from 9 by about half a box.
+test "the grades' answers are unrelated, whether their seeds are equal, adjacent or far apart" (
+  seed: u64,
+  other: u64,
+) {
+  set_time_limit(120s)  // Each case makes 80 puzzles.
+  hard = answers(6, :hard, seed, 16)
+  for easy_seed in [seed, seed +% 1, seed -% 1, other] {
+    expect mean_boxes_alike(answers(6, :easy, easy_seed, 16), hard) < 13.0
+  }
+}
+
+// Returns the only seed from which `random.new` could have made this generator, by running
+// SplitMix64 backward from its first word.
+fn seed_behind(rng: Rng) -> u64 {
+  var word = rng.stand_in().0
+  word = (word ^ (word >> 31) ^ (word >> 62)) *% 0x319642b2d24d8ec3
+  word = (word ^ (word >> 27) ^ (word >> 54)) *% 0x96de1b173f119089
+  (word ^ (word >> 30) ^ (word >> 60)) -% 0x9e3779b97f4a7c15
+}
+
+// Generated seeds would never hit on the one distant seed that matched, so this works it out.
+test "no hard puzzle, of any seed, starts from an easy one's random numbers" (seed: u64) {
+  expect seed_behind(starting_rng(:hard, seed)) == seed
+  easy = starting_rng(:easy, seed)
+  expect starting_rng(:hard, seed_behind(easy)).stand_in() != easy.stand_in()
+}
+
 // A magazine prints the seed, and may want that puzzle's key again long after.
 test "a seed still gives the puzzle that it used to" {
   expect make(6, :hard, 3).printed == sketch.numbers("..1..2/2..224/....../..5.../..5.../.24..3")
