@@ -1,10 +1,9 @@
 # Notes
 
 ## Open questions
-- Should an easy and a hard puzzle of the same size and seed have unrelated answers? Both start from
-  the same random arrows, and at size 6 over a third of seeds end with the very same answer, as seed 2
-  does. So one's key can give the other away. Mixing the grade into the seed would stop that, but would
-  change the puzzles of one grade for seeds that may already be in print.
+- Does it matter that two sizes of the same grade and seed have slightly similar top rows? In hard grids
+  of 6 and 8, about 3.5 of the first 6 arrows agree, and in easy ones 2.8, against 2.2 by chance. Mixing
+  in the size would stop that, but would break rule 9, so it's left.
 - What's the largest grid that the magazine needs? The spec gives none, so `--size` takes sizes that
   would never finish. A limit would refuse those at once.
 
@@ -16,6 +15,9 @@
 5. The solver finishes every puzzle: an easy one by single numbers, and a hard one with comparisons.
 6. No number is printed that the solver could spare, by the method of the puzzle's grade.
 7. The key shows the arrows that fit, and highlights the numbers that give the first deduction.
+8. The key of one grade's puzzle is no help with a puzzle of the other grade, whatever their seeds.
+9. The same size, grade and seed always give the same puzzle, in every later version too. A hard
+   puzzle's two pages stay the same byte for byte.
 
 ## Other rules
 - Easy and hard are the only grades.

@@ -22,8 +22,8 @@ The last one saves `arrows-8-easy-42.svg` and `arrows-8-easy-42-key.svg`, and pr
 | `--seed N` | random | The same size, grade and seed give the same puzzle. All three are printed on the page |
 | `-o`, `--out FOLDER` | `.` | Where to save. It's made if it's missing, and may be a link |
 
-Give each puzzle in an issue its own seed. An easy and a hard grid of the same size and seed often
-have the same answer.
+An easy and a hard puzzle have unrelated answers, whatever their seeds. The smallest grids have so few
+answers that two may still coincide by chance.
 
 It exits with 2 for a wrong option, and with 1 if it can't save. If it saves the pages but can't print
 their names, it exits with 101, or with 141 for a closed pipe. A hard grid of 12 takes about half a
@@ -68,6 +68,8 @@ It's also proved that the command never panics, whatever its options are.
 - A script draws one default puzzle and its key in Chromium. Every shape has to show in black and
   white, every mark has to stay in its square or box, and the text has to fit the page. It's skipped if
   there's no Chromium, and it only tries the fonts that the machine has.
+- Easy and hard answers of size 6 are no more alike than chance makes them, with seeds that are equal,
+  adjacent or far apart. For generated seeds, no hard puzzle starts from the easy one's random numbers.
 - The command's options, files and exit codes, and that a seed repeats its puzzle. A script checks
   that the pages land where the folder's name leads, through links too.
 - The maker's search ends.

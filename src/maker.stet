@@ -49,7 +49,18 @@ pub fn make(side: Side, grade: Grade, seed: u64) -> Puzzle {
   }
 }
 
-fn starting_rng(_grade: Grade, seed: u64) -> Rng { random.new(seed) }
+// Seeds are in print, so neither grade's random numbers may ever change.
+//
+// Hard puzzles use up all 2^64 seeds, so any seed that was worked out for an easy one, even by
+// `random.stream`, would be some hard puzzle's. An easy one draws a whole 256-bit state instead.
+fn starting_rng(grade: Grade, seed: u64) -> Rng {
+  var rng = random.new(seed)
+  if grade is :hard { return rng }
+  loop {
+    state = (rng.next(), rng.next(), rng.next(), rng.next())
+    if Rng.from_stand_in(state) is some(fresh) { return fresh }  // Only all zeros is refused.
+  }
+}
 
 // So the key always has something to highlight.
 pub proof fn has_first_deduction(puzzle: Puzzle) {
