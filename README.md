@@ -70,8 +70,10 @@ It's also proved that the command never panics, whatever its options are.
   there's no Chromium, and it only tries the fonts that the machine has.
 - Easy and hard answers of size 6 are no more alike than chance makes them, with seeds that are equal,
   adjacent or far apart. For generated seeds, no hard puzzle starts from the easy one's random numbers.
-- The command's options, files and exit codes, and that a seed repeats its puzzle. A script checks
-  that the pages land where the folder's name leads, through links too.
+- A seed repeats its puzzle. A script holds the pages of a sample of easy and hard puzzles, of sizes 2
+  to 30, to what they were byte for byte.
+- The command's options, files and exit codes. A script checks that the pages land where the folder's
+  name leads, through links too.
 - The maker's search ends.
 
 ## The code

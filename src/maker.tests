@@ -110,6 +110,10 @@ test "no hard puzzle, of any seed, starts from an easy one's random numbers" (se
 // A magazine prints the seed, and may want that puzzle's key again long after.
 test "a seed still gives the puzzle that it used to" {
   expect make(6, :hard, 3).printed == sketch.numbers("..1..2/2..224/....../..5.../..5.../.24..3")
+
+  easy = make(6, :easy, 2)
+  expect easy.printed == sketch.numbers("3..4.2/.1..3./.1.14./..1..2/4..3../..2..0")
+  expect easy.answer == sketch.arrows(6, "↓↘↘↘↓↙ ↗↗↖↗↖↖ →↘↗↗↘↗ ←↙↖↖↖↖")
 }
 
 test "hard puzzles open in different ways" {

@@ -8,6 +8,10 @@ import subprocess
 
 # For a size, a grade and a seed, the start of the SHA-256 of the puzzle's page and then its key.
 DIGESTS = {
+    (2, "easy", 0): "c72e262091409065",
+    (3, "easy", 18446744073709551615): "244395b7076ee7e2",
+    (6, "easy", 2): "eea866107a94b610",
+    (30, "easy", 1): "390d809aeaf81c43",
     (2, "hard", 0): "9507d66d359bb9ca",
     (3, "hard", 18446744073709551615): "d81e044c10d3c2ba",
     (4, "hard", 1): "8dee2d79646da14d",
