@@ -17,3 +17,13 @@ cd desk
 ln -s ../disk issue
 "$PROGRAM" --seed 1 --out issue > /dev/null
 cmp ../arrows-6-hard-1.svg ../disk/arrows-6-hard-1.svg
+
+# A size that's too large is refused at once, and leaves nothing behind.
+mkdir ../slip
+cd ../slip
+status=0
+timeout 10 "$PROGRAM" --size 60 --out may > ../names 2> ../message || status=$?
+[ "$status" -eq 2 ] || { echo "--size 60 exited with $status" >&2; exit 1; }
+grep -q '2 to 30' ../message
+[ ! -s ../names ]
+[ -z "$(ls -A)" ]
