@@ -41,15 +41,35 @@ test "saving replaces files of the same name" with scenarios {
   })
 }
 
+fn size_refusal() -> CommandResult {
+  CommandResult { exit_code: 2, stderr: "arrows: --size must be 2 to 30 (see --help)\n" }
+}
+
 test "a wrong option exits with 2" with scenarios {
   with_tool(() => {
-    expect run_command("--size 1") == CommandResult {
-      exit_code: 2,
-      stderr: "arrows: --size must be 2 to 16777216 (see --help)\n",
-    }
-
+    expect run_command("--size 1") == size_refusal()
+    expect run_command("--size 31 --grade easy --seed 1") == size_refusal()
+    expect run_command("--size 60 --out may") == size_refusal()
+    expect run_command("--size six").stderr == "arrows: --size has to be an integer (see --help)\n"
     expect run_command("--grade fiendish").exit_code == 2
     expect run_command("--seed -1").exit_code == 2
+    expect run_command("--seed 18446744073709551616")
+      == CommandResult { exit_code: 2, stderr: "arrows: --seed is out of range (see --help)\n" }
+  })
+}
+
+test "any whole number outside 2 to 30 is refused with that range" (size: Int) with scenarios {
+  with_tool(() => {
+    if not (2 <= size <= 30) { expect run_command("--size {size}") == size_refusal() }
+
+    // No integer type holds this one.
+    expect run_command("--size {size}{"9".repeat(40)}") == size_refusal()
+  })
+}
+
+test "the help gives the range of sizes" with scenarios {
+  with_tool(() => {
+    expect run_command("--help").stdout.contains("each side of the grid (2 to 30)")
   })
 }
 
