@@ -4,8 +4,6 @@
 - Does it matter that two sizes of the same grade and seed have slightly similar top rows? In hard grids
   of 6 and 8, about 3.5 of the first 6 arrows agree, and in easy ones 2.8, against 2.2 by chance. Mixing
   in the size would stop that, but would break rule 9, so it's left.
-- What's the largest grid that the magazine needs? The spec gives none, so `--size` takes sizes that
-  would never finish. A limit would refuse those at once.
 
 ## Rules that must always hold
 1. Every border box takes one arrow, and every arrow points through at least one square.
@@ -30,6 +28,6 @@
   if there's none does it come from a pair, the first in that order. So a hard puzzle may still open
   with a single number.
 - Zeros are tried for erasing before the other numbers, so that fewer puzzles open with one.
-- `--size` is limited only by what a list can hold. Time runs out long before that, and a huge size
-  runs out of memory, which exits with 102.
+- Any whole number outside 2 to 30, however long, is refused as a `--size` at once, with a message that
+  gives that range. Nothing goes to standard output, and no file or folder is made.
 - Saving replaces files of the same name. The key is saved first, so no puzzle is left without one.

@@ -17,7 +17,7 @@ The last one saves `arrows-8-easy-42.svg` and `arrows-8-easy-42-key.svg`, and pr
 
 | Option | Default | Meaning |
 |-|-|-|
-| `--size N` | 6 | Squares along each side, from 2 up |
+| `--size N` | 6 | Squares along each side, from 2 to 30 |
 | `--grade easy` or `hard` | hard | An easy grid can be solved one number at a time. A hard one can't, and needs two numbers on the same row, column or diagonal to be compared. Neither needs a guess |
 | `--seed N` | random | The same size, grade and seed give the same puzzle. All three are printed on the page |
 | `-o`, `--out FOLDER` | `.` | Where to save. It's made if it's missing, and may be a link |
@@ -31,7 +31,7 @@ second, one of 20 a few seconds, and one of 30 up to two minutes.
 
 ## How far it can be trusted
 
-**Proved,** for every puzzle that the maker returns, of any size:
+**Proved,** for every puzzle that the maker returns, of any size from 2 to 30:
 - Every border box has one arrow, which points through at least one square.
 - Every number is exactly the count of arrows through its square, including zeros. No square has two.
 - No other set of arrows fits those numbers.

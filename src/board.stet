@@ -1,9 +1,8 @@
 // The geometry of a board: a grid of squares, and the boxes around its edge.
 
-// A grid of one square needs no numbers, so it's no puzzle. A list can't hold the squares of a grid
-// that's any larger than the maximum.
-const max_side = 1 << 24
-pub type Side = Int where 2 <= it <= max_side
+pub const min_side = 2   // A grid of one square needs no numbers, so it's no puzzle.
+pub const max_side = 30  // The magazine needs none that's larger.
+pub type Side = Int where min_side <= it <= max_side
 
 // Squares count from 0 at the top left, so a border box has a row or a column of -1 or `side`.
 type Coordinate = Int where -1 <= it <= max_side

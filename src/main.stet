@@ -35,8 +35,14 @@ fn run(options: Options) {
   Console.print("{stem}.svg\n{stem}-key.svg")
 }
 
+// By itself, cli leaves out the range when a size has too many digits for an Int.
+fn with_size_range(take error: cli.Error) -> cli.Error {
+  if error.reason is not :invalid or error.name.unquoted() != "--size" { return error }
+  cli.invalid("arrows", "--size must be {board.min_side} to {board.max_side}")
+}
+
 fn main() -> u8 {
-  options = cli.read<Options>("arrows") catch e { return cli.report(e) }
+  options = cli.read<Options>("arrows") catch e { return cli.report(with_size_range(e)) }
   run(options) catch e { return io.report(1, "arrows: {e}") }
   0
 }
