@@ -27,7 +27,8 @@ DIGESTS = {
 
 def digest(size, grade, seed):
     command = [os.environ["PROGRAM"], "--size", str(size), "--grade", grade, "--seed", str(seed)]
-    names = subprocess.check_output(command, text=True).split()
+    names = [f"arrows-{size}-{grade}-{seed}{ending}.svg" for ending in ["", "-key"]]
+    assert subprocess.check_output(command, text=True) == f"{names[0]}\n{names[1]}\n"
     pages = b"".join(pathlib.Path(name).read_bytes() for name in names)
     return hashlib.sha256(pages).hexdigest()[:16]
 
