@@ -1,21 +1,25 @@
 # Notes
 
 ## Open questions
-- Does it matter that two sizes of the same grade and seed have slightly similar top rows? In hard grids
-  of 6 and 8, about 3.5 of the first 6 arrows agree, and in easy ones 2.8, against 2.2 by chance. Mixing
-  in the size would stop that, but would break rule 9, so it's left.
+None.
 
 ## Rules that must always hold
 1. Every border box takes one arrow, and every arrow points through at least one square.
 2. Every printed number is exactly the count of arrows that point through it, including zeros.
-3. Only one set of arrows fits.
+3. Only one set of arrows fits a puzzle that we make, and pages are only saved for a grid with exactly
+   one answer.
 4. A grid is graded hard only if the solver gets stuck when it considers one number at a time.
 5. The solver finishes every puzzle: an easy one by single numbers, and a hard one with comparisons.
-6. No number is printed that the solver could spare, by the method of the puzzle's grade.
+6. A puzzle that we make has no number that the solver could spare, by the method of its grade. A typed
+   grid's pages show every typed number, even the spare ones.
 7. The key shows the arrows that fit, and highlights the numbers that give the first deduction.
 8. The key of one grade's puzzle is no help with a puzzle of the other grade, whatever their seeds.
 9. The same size, grade and seed always give the same puzzle, in every later version too. A hard
    puzzle's two pages stay the same byte for byte.
+10. A verdict is never wrong, and every answer shown fits every number.
+11. Only a grid above size 8 that comparing can't finish may be `undecided`. The same grid always gets
+    the same report.
+12. Every puzzle that we make checks as its own grade, with its key's arrows and no spare number.
 
 ## Other rules
 - Easy and hard are the only grades.
@@ -25,9 +29,17 @@
   that would leave their difference too high or too low. It makes no use of odd and even.
 - The four corners of the border aren't boxes, so a box next to one has two directions and not three.
 - The first deduction comes from the first number, in reading order, that shows anything alone. Only
-  if there's none does it come from a pair, the first in that order. So a hard puzzle may still open
-  with a single number.
+  if there's none does it come from a pair: the first by its earlier number in that order, and then by
+  its later one. So a hard puzzle may still open with a single number.
+- A step that `comparisons:` counts rules out all that its pair shows at that moment, and no more.
 - Zeros are tried for erasing before the other numbers, so that fewer puzzles open with one.
+- Two sizes of the same grade and seed may have slightly similar top rows.
 - Any whole number outside 2 to 30, however long, is refused as a `--size` at once, with a message that
   gives that range. Nothing goes to standard output, and no file or folder is made.
+- In a typed grid, a line is a comment even if spaces or tabs come before its `#`, and a comment may be
+  in any encoding. A `#` later in a row is a wrong character, and so is a byte-order mark.
+- A 9, or any other digit that's too high for its square, is still a grid. It has `no answer`.
+- A row with a wrong character or length is named even if the grid is also too large, or isn't square.
+- Standard input that can't be read exits with 2, like input that isn't a grid.
 - Saving replaces files of the same name. The key is saved first, so no puzzle is left without one.
+- If a typed grid's pages can't be saved, its report is still printed, without the files' names.
