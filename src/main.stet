@@ -3,8 +3,9 @@ must not panic
 import cli
 import io
 import ./board { Side }
-import ./maker { Grade }
+import ./maker { Grade, Puzzle }
 import ./svg
+import ./typed
 
 // Makes an arrows puzzle, saves it and its key as SVG, and prints the two files' names.
 data Options {
@@ -12,6 +13,7 @@ data Options {
   grade: Grade = :hard,  // a hard grid can't be solved one number at a time
   seed: u64?,            // the puzzle's number, to make it again (random if left out)
   out: cli.File?,        // where to save (the current folder if left out)
+  text: Bool,            // print the puzzle as text instead of saving it
 }
 
 Options is cli.Cli {
@@ -21,18 +23,31 @@ Options is cli.Cli {
 // A random seed is printed on the page, so it's kept short enough to type.
 const random_seeds = 1_000_000_000
 
-fn run(options: Options) {
-  folder: Path = options.out?.path() else "."
-  io.make_folders(folder)
+fn make(options: Options) -> Puzzle {
+  maker.make(options.size, options.grade, options.seed else u64(Random.below(random_seeds)))
+}
 
-  seed = options.seed else u64(Random.below(random_seeds))
-  puzzle = maker.make(options.size, options.grade, seed)
-  stem = "arrows-{options.size}-{options.grade.name}-{seed}"
+fn print_text(puzzle: Puzzle) {
+  Console.print("# {puzzle.side} {puzzle.grade.name} {puzzle.seed}")
+  for row in typed.rows(puzzle.side, puzzle.printed) { Console.print(row) }
+}
+
+fn save(folder: Path, puzzle: Puzzle) {
+  stem = "arrows-{puzzle.side}-{puzzle.grade.name}-{puzzle.seed}"
 
   // The key goes first, so that a run that's cut short never leaves a puzzle without its key.
   io.save("{folder}/{stem}-key.svg", svg.key_page(puzzle))
   io.save("{folder}/{stem}.svg", svg.puzzle_page(puzzle))
   Console.print("{stem}.svg\n{stem}-key.svg")
+}
+
+fn run(options: Options) {
+  if options.text { return print_text(make(options)) }
+
+  // A large puzzle is slow to make, so a wrong folder is reported first.
+  folder: Path = options.out?.path() else "."
+  io.make_folders(folder)
+  save(folder, make(options))
 }
 
 // By itself, cli leaves out the range when a size has too many digits for an Int.

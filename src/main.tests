@@ -87,3 +87,25 @@ test "a puzzle isn't saved if its key can't be" with scenarios {
     expect read_file("arrows-3-hard-1.svg") is none
   })
 }
+
+const hard_6_2 =
+  "# 6 hard 2\n1 3 . . . 2\n2 . 4 1 . .\n4 . . . . .\n4 . . . 3 .\n0 . . . . 4\n. 4 . 5 2 .\n"
+
+test "--text prints the puzzle instead of saving it" with scenarios {
+  with_tool(() => {
+    expect run_command("--size 6 --grade hard --seed 2 --text")
+      == CommandResult { stdout: hard_6_2 }
+    expect read_file("arrows-6-hard-2.svg") is none and read_file("arrows-6-hard-2-key.svg") is none
+
+    // This folder can't be made, so nothing tried to.
+    expect run_command("--seed 2 --text --out taken/may") == CommandResult { stdout: hard_6_2 }
+  })
+}
+
+test "--text gives the random seed that makes its puzzle again" with scenarios {
+  with_tool(() => {
+    printed = run_command("--text").stdout
+    seed = printed.lines()[0].trim_prefix("# 6 hard ")
+    expect run_command("--text --seed {seed}").stdout == printed
+  })
+}
