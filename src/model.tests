@@ -145,6 +145,30 @@ fn search(boxes: [List<Trail>], printed: [Clue]) -> Int {
   left[at].sum(trail => search(with_only(left, at, trail), printed))
 }
 
+// Like `count_answers`, but it stops at 2.
+pub fn count_to_two(side: Int, printed: [Clue]) -> Int { search_to_two(trails(side), printed) }
+
+fn search_to_two(boxes: [List<Trail>], printed: [Clue]) -> Int {
+  left = prune(boxes, printed, [])
+  if left.any(own => own.is_empty()) or not printed.all(clue => can_meet(left, clue)) { return 0 }
+  at = left.find_where(own => own.size > 1) else return 1
+  var found = 0
+  for trail in left[at] {
+    if found < 2 { found += search_to_two(with_only(left, at, trail), printed) }
+  }
+
+  min(found, 2)
+}
+
+// Whether each box has one arrow that passes a square, and each number counts those that pass it.
+pub fn is_answer(side: Int, printed: [Clue], arrows: [Arrow]) -> Bool {
+  drawn = aims(arrows).keys()
+  passed = drawn.map(aim => walk(side, aim.box, aim.step))
+  drawn.map(aim => aim.box).sorted() == border(side).sorted()
+    and passed.all(trail => not trail.is_empty())
+    and printed.all(clue => passed.count(trail => passes(trail, clue)) == clue.count)
+}
+
 // Whether some set of arrows has this one and fits these few numbers. It works out every list of
 // counts that the boxes can give them.
 pub fn can_take(side: Int, box: (Int, Int), step: (Int, Int), printed: [Clue]) -> Bool {

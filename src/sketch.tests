@@ -1,6 +1,8 @@
-// Lets a test write a grid or its arrows as text.
+// Lets a test write a grid or its arrows as text, or slip up in a grid.
+import random
 import ./board { Arrow, Direction, Point, Side }
 import ./clues { Clue }
+import ./solver
 
 // Reads rows such as "2.0/.../1.4", where a dot is an empty square.
 pub fn numbers(rows: Str) -> List<Clue> {
@@ -26,4 +28,18 @@ pub fn arrows(side: Side, text: Str) -> List<Arrow> {
   }
 
   found
+}
+
+// Returns some of the numbers of random arrows. Half of the time, one of them is off by one.
+pub fn careless_numbers(side: Side, seed: u64) -> List<Clue> {
+  var rng = random.new(seed)
+  answer = solver.all_choices(side).map(open => open[rng.below(open.size)])
+  share = 0.3 + 0.8 * rng.float()
+  var printed = clues.count_all(side, answer).filter(_ => rng.chance(share))
+  if not printed.is_empty() and rng.chance(0.5) {
+    edit clue = printed[rng.below(printed.size)]
+    clue.count = if clue.count == 0 or rng.chance(0.5) { clue.count + 1 } else { clue.count - 1 }
+  }
+
+  printed
 }

@@ -28,7 +28,7 @@ fn Evidence.target(self) -> Int {
   }
 }
 
-spec fn Evidence.holds(self, answer: [Arrow]) -> Bool {
+pub spec fn Evidence.holds(self, answer: [Arrow]) -> Bool {
   answer.sum(arrow => @weight(arrow)) == @target()
 }
 
@@ -42,7 +42,7 @@ pub spec fn Evidence.permits(self, choices: [List<Arrow>], at: Int, arrow: Arrow
 }
 
 // Whether this evidence has nothing left to rule out.
-spec fn Evidence.is_spent(self, choices: [List<Arrow>]) -> Bool {
+pub spec fn Evidence.is_spent(self, choices: [List<Arrow>]) -> Bool {
   every at, open in choices {
     every arrow in open { @permits(choices, at, arrow) }
   }
@@ -99,7 +99,7 @@ fn Evidence.span(self, arrows: [Arrow]) -> Span {
 
 // Rules out each arrow that would put the target beyond the reach of the other boxes. Returns true
 // if there was one.
-fn narrow(edit choices: Choices, evidence: Evidence) -> Bool {
+pub fn narrow(edit choices: Choices, evidence: Evidence) -> Bool {
   claim every answer: List<Arrow> {
     if allows(choices, answer) { allows(old choices, answer) }
   }
@@ -199,7 +199,7 @@ fn exhaust(edit choices: Choices, all_evidence: [Evidence]) {
   }
 }
 
-fn singles(printed: [Clue]) -> List<Evidence> {
+pub fn singles(printed: [Clue]) -> List<Evidence> {
   claim result.size == printed.size and every at, clue in printed { result[at] == :one(clue) }
   claim every answer: List<Arrow> {
     if every clue in printed { is_exact(clue, answer) } {
@@ -239,14 +239,17 @@ fn pairs(printed: [Clue]) -> List<Evidence> {
   found
 }
 
+// Whether it's still unknown if a box, with these arrows left, points through this number.
+pub fn is_in_doubt(open: [Arrow], clue: Clue) -> Bool {
+  span = Evidence.one(clue).span(open)
+  span.least != span.most
+}
+
 // Whether it's known of every box if its arrow points through this number.
 fn is_finished(choices: Choices, clue: Clue) -> Bool {
   claim result == Evidence.one(clue).is_fixed(choices)
 
-  choices.all(arrows => {
-    span = Evidence.one(clue).span(arrows)
-    span.least == span.most
-  })
+  choices.all(arrows => not is_in_doubt(arrows, clue))
 }
 
 // Returns the arrows that are left when the solver can go no further.
@@ -308,6 +311,14 @@ pub fn deduce(side: Side, printed: [Clue], method: Method) -> Choices {
 }
 
 pub fn is_settled(choices: [List<Arrow>]) -> Bool { choices.all(arrows => arrows.size == 1) }
+
+// Returns the one arrow that's left in each box.
+pub fn settled_arrows(choices: Choices) -> List<Arrow> {
+  proved require is_settled(choices)
+  claim every arrows: List<Arrow> { allows(choices, arrows) == (arrows == result) }
+
+  choices.map(open => open[0])
+}
 
 pub fn solves(side: Side, printed: [Clue], method: Method) -> Bool {
   claim if result { clues.is_unambiguous(side, printed) }
