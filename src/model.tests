@@ -127,6 +127,35 @@ pub fn left_by(method: Method, side: Int, printed: [Clue]) -> Set<Aim> {
   aims
 }
 
+// Keeps the arrows with which the boxes still pass the test.
+fn passing(boxes: [List<Trail>], is_possible: fn([List<Trail>]) -> Bool) -> List<List<Trail>> {
+  List.filled_by(boxes.size, at => {
+    boxes[at].filter(trail => is_possible(with_only(boxes, at, trail)))
+  })
+}
+
+// Solves a step at a time, and returns the numbers that each step used. That's the first number
+// that rules anything out, or else the first pair, by its earlier number and then its later one.
+pub fn steps(side: Int, printed: [Clue]) -> List<List<Clue>> {
+  compared = overlapping(side, printed)
+    .map(pair => [pair.0, pair.1].sorted_by(clue => (clue.square.row, clue.square.column)))
+    .sorted_by(pair => pair.map(clue => (clue.square.row, clue.square.column)))
+  candidates = printed.map(clue => List.filled(1, clue)) + compared
+  var left = trails(side), taken = List<List<Clue>>()
+  loop {
+    used = candidates.first_where(numbers => left_after(left, numbers) != left) else return taken
+    left = left_after(left, used)
+    taken.push(used)
+  }
+}
+
+fn left_after(boxes: [List<Trail>], numbers: [Clue]) -> List<List<Trail>> {
+  passing(boxes, tried => match numbers {
+    [first, second] => can_differ(tried, (first, second))
+    else => can_meet(tried, numbers[0])
+  })
+}
+
 pub fn aims(arrows: [Arrow]) -> Set<Aim> {
   Set.of(arrows.map(arrow => Aim {
     box: (arrow.box.row, arrow.box.column),

@@ -388,19 +388,53 @@ pub fn first_deduction(side: Side, printed: [Clue]) -> Deduction? {
 
   start = all_choices(side)
   all_evidence = singles(printed) + pairs(printed)
-  for at, evidence in all_evidence {
-    var left = copy start
-    if narrow(edit left, evidence) {
-      ruled_out = missing_from(left, start)
-      proof missing_are_ruled_out(side, evidence, start, left, ruled_out)
-      proof ruled_out_by_numbers(side, evidence, start, ruled_out)
-      proof spent_singles_are_stuck(start, printed[..min(at, printed.size)])
-      return Deduction { evidence, ruled_out }
-    }
+  var left = copy start
+  if take_step(edit left, all_evidence) is some(at) {
+    evidence = all_evidence[at]
+    ruled_out = missing_from(left, start)
+    proof missing_are_ruled_out(side, evidence, start, left, ruled_out)
+    proof ruled_out_by_numbers(side, evidence, start, ruled_out)
+    proof spent_singles_are_stuck(start, printed[..min(at, printed.size)])
+    return Deduction { evidence, ruled_out }
   }
 
   proof spent_is_stuck(start, printed, all_evidence)
   none
+}
+
+// Uses the first evidence that rules anything out, and returns its position.
+fn take_step(edit choices: Choices, all_evidence: [Evidence]) -> Size? {
+  claim (result is none) == (choices == old choices)
+  claim if result is some(at) {
+    at < all_evidence.size
+      and choices.size == (old choices).size
+      and every box, open in old choices {
+        choices[box] == open.filter(arrow => all_evidence[at].is_in_reach(old choices, box, arrow))
+      }
+  }
+
+  claim if has_no_empty_box(old choices) {
+    every earlier in all_evidence[..(result else all_evidence.size)] {
+      earlier.is_spent(old choices)
+    }
+  }
+
+  for at, evidence in all_evidence {
+    if narrow(edit choices, evidence) { return at }
+  }
+
+  none
+}
+
+// Returns the evidence for each step, when they're all chosen as the first deduction is.
+pub fn steps(side: Side, printed: [Clue]) -> List<Evidence> {
+  all_evidence = singles(printed) + pairs(printed)
+  var choices = all_choices(side), taken = List<Evidence>()
+  while not is_settled(choices) and take_step(edit choices, all_evidence) is some(at) {
+    taken.push(all_evidence[at])
+  }
+
+  taken
 }
 
 fn missing_from(left: Choices, start: Choices) -> List<Arrow> {

@@ -1,5 +1,6 @@
 import random
 import ./board { Direction, Point }
+import ./maker
 import ./model
 import ./sketch
 
@@ -96,4 +97,18 @@ test "the solver stops only when no number or pair shows any more" (side: SmallS
   printed = random_numbers(side, seed)
   var left = deduce(side, printed, :comparing)
   for evidence in singles(printed) + pairs(printed) { expect not narrow(edit left, evidence) }
+}
+
+type TinySide = Int where 2 <= it <= 5  // The model tries every pair again at each step.
+
+test "each step uses the numbers that the model's does" (side: TinySide, seed: u32) {
+  set_time_limit(120s)
+  for printed in [random_numbers(side, seed), maker.make(side, :hard, seed).printed] {
+    expect steps(side, printed).map(evidence => evidence.numbers()) == model.steps(side, printed)
+  }
+}
+
+test "the first step is the first deduction" (side: SmallSide, seed: u32) {
+  printed = random_numbers(side, seed)
+  expect steps(side, printed).first() == first_deduction(side, printed)?.evidence
 }
