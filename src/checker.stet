@@ -33,7 +33,7 @@ pub fn check(side: Side, printed: [Clue]) -> Verdict {
   }
 
   limit: Size? = if side > max_decided_side { max_looks } else { none }
-  match search.run(side, printed, compared, limit) {
+  match search.run(printed, compared, limit) {
     :one(answer) => :needs_guessing(answer)
     :several(first, second) => :several_answers(first, second)
     :no_answer => :no_answer

@@ -3,18 +3,24 @@ must not panic
 import cli
 import io
 import ./board { Side }
+import ./checker
 import ./maker { Grade, Puzzle }
+import ./report
 import ./svg
 import ./typed
 
 // Makes an arrows puzzle, saves it and its key as SVG, and prints the two files' names.
+// By default, it's a hard grid of 6.
 data Options {
-  size: Side = 6,        // squares along each side of the grid
-  grade: Grade = :hard,  // a hard grid can't be solved one number at a time
-  seed: u64?,            // the puzzle's number, to make it again (random if left out)
-  out: cli.File?,        // where to save (the current folder if left out)
-  text: Bool,            // print the puzzle as text instead of saving it
+  size: Side?,     // squares along each side of the grid
+  grade: Grade?,   // a hard grid can't be solved one number at a time
+  seed: u64?,      // the puzzle's number, to make it again (random if left out)
+  out: cli.File?,  // where to save (the current folder if left out)
+  text: Bool,      // print the puzzle as text instead of saving it
+  check: Bool,     // check a grid from standard input instead of making one
 }
+  where not (check and (size is not none or grade is not none or seed is not none or text)),
+    "--check can't be used with --size, --grade, --seed or --text"
 
 Options is cli.Cli {
   size as "--size N", grade as "--grade", seed as "--seed N", out as "-o --out FOLDER"
@@ -24,7 +30,8 @@ Options is cli.Cli {
 const random_seeds = 1_000_000_000
 
 fn make(options: Options) -> Puzzle {
-  maker.make(options.size, options.grade, options.seed else u64(Random.below(random_seeds)))
+  seed = options.seed else u64(Random.below(random_seeds))
+  maker.make(options.size else 6, options.grade else :hard, seed)
 }
 
 fn print_text(puzzle: Puzzle) {
@@ -41,13 +48,20 @@ fn save(folder: Path, puzzle: Puzzle) {
   Console.print("{stem}.svg\n{stem}-key.svg")
 }
 
-fn run(options: Options) {
+fn run_maker(options: Options) {
   if options.text { return print_text(make(options)) }
 
   // A large puzzle is slow to make, so a wrong folder is reported first.
   folder: Path = options.out?.path() else "."
   io.make_folders(folder)
   save(folder, make(options))
+}
+
+fn run_checker() -> u8 {
+  grid = typed.parse(io.read_stdin()) catch e { return io.report(2, "arrows: {e}") }
+  verdict = checker.check(grid.side, grid.printed)
+  Console.print(report.text(grid.side, verdict))
+  if verdict is :graded(_) { 0 } else { 3 }
 }
 
 // By itself, cli leaves out the range when a size has too many digits for an Int.
@@ -58,6 +72,7 @@ fn with_size_range(take error: cli.Error) -> cli.Error {
 
 fn main() -> u8 {
   options = cli.read<Options>("arrows") catch e { return cli.report(with_size_range(e)) }
-  run(options) catch e { return io.report(1, "arrows: {e}") }
+  if options.check { return run_checker() }
+  run_maker(options) catch e { return io.report(1, "arrows: {e}") }
   0
 }

@@ -109,3 +109,102 @@ test "--text gives the random seed that makes its puzzle again" with scenarios {
     expect run_command("--text --seed {seed}").stdout == printed
   })
 }
+
+fn joined(lines: [Str]) -> Text { lines.join("\n") + "\n" }
+
+test "--check reads what --text prints, and reports its grade, answer and comparisons"
+    with scenarios {
+  with_tool(() => {
+    stdout = joined([
+      "hard",
+      "top: SE SW SE SW SW S",
+      "bottom: NE N NE NW NW N",
+      "left: SE SE SE NE SE E",
+      "right: SW W SW W SW NW",
+      "comparisons: 5",
+      "spare: none",
+    ])
+    expect run_command("--check", input: hard_6_2) == CommandResult { stdout }
+  })
+}
+
+const edited_grid = "# a hard grid, with one number added\r\n1.32\r\n43.4\r\n\r\n0.2.\r\n...2"
+const edited_report = """
+  easy
+  top: SE S SW S
+  bottom: NE N N NW
+  left: SE E SE E
+  right: W SW NW NW
+  comparisons: 0
+  spare: r1c3 r2c4
+
+  """
+
+test "--check lists the spare numbers, and makes no folder" with scenarios {
+  with_tool(() => {
+    expect run_command("--check --out taken/may", input: edited_grid)
+      == CommandResult { stdout: edited_report }
+  })
+}
+
+const ambiguous_grid = "4 . 2 6\n1 . . .\n. 2 . .\n2 2 . .\n"
+const ambiguous_report = """
+  several answers
+  top: SE S SE S
+  bottom: N NE NE N
+  left: E NE E E
+  right: W NW SW NW
+  top: SE SW SE S
+  bottom: N NE NE N
+  left: E SE E E
+  right: W NW W NW
+
+  """
+
+const guessing_grid = "3.03\n....\n2.15\n3.5.\n"
+const guessing_report = """
+  needs guessing
+  top: SE SW SE S
+  bottom: N NE NW N
+  left: SE NE NE E
+  right: SW SW SW W
+
+  """
+
+const impossible_grid = "3.03\n..2.\n2.15\n3.5.\n"
+
+test "a grid that isn't easy or hard exits with 3" with scenarios {
+  with_tool(() => {
+    expect run_command("--check", input: ambiguous_grid)
+      == CommandResult { exit_code: 3, stdout: ambiguous_report }
+    expect run_command("--check", input: guessing_grid)
+      == CommandResult { exit_code: 3, stdout: guessing_report }
+    expect run_command("--check", input: impossible_grid)
+      == CommandResult { exit_code: 3, stdout: "no answer\n" }
+  })
+}
+
+fn refusal(message: Str) -> CommandResult {
+  CommandResult { exit_code: 2, stderr: "arrows: {message}\n" }
+}
+
+test "input that isn't a grid exits with 2" with scenarios {
+  with_tool(() => {
+    expect run_command("--check", input: "# from a setter\n1.32\n\n43.\n0.2.\n...2\n")
+      == refusal("line 4 has length 3, but the first row has length 4")
+    expect run_command("--check", input: "1.\n.O\n")
+      == refusal("line 2 has a character that isn't a digit or a dot")
+    expect run_command("--check", input: "1..\n...\n")
+      == refusal("a grid must be square, of size 2 to 30, but this is 2 × 3")
+  })
+}
+
+test "--check refuses the options that make a puzzle, even with their default values"
+    with scenarios {
+  with_tool(() => {
+    for option in ["--size 6", "--grade hard", "--seed 2", "--text"] {
+      expect run_command("--check {option}", input: hard_6_2)
+        == refusal("--check can't be used with --size, --grade, --seed or --text (see --help)")
+    }
+  })
+}

@@ -1,5 +1,5 @@
 // Finds a grid's answers by trial and error, from where the solver got stuck.
-import ./board { Arrow, Side }
+import ./board { Arrow }
 import ./clues { Clue, fits }
 import ./reasoning { Choices, allows }
 import ./solver
@@ -8,7 +8,7 @@ pub type Outcome = no_answer | one(List<Arrow>) | several(List<Arrow>, List<Arro
 
 // Stops at the second answer. It gives up once it has looked at a number `max_looks` times, which
 // doesn't depend on the machine as a time limit would.
-pub fn run(side: Side, printed: [Clue], take start: Choices, max_looks: Size?) -> Outcome {
+pub fn run(printed: [Clue], take start: Choices, max_looks: Size?) -> Outcome {
   var pending: List<Choices> = [start], found: List<Arrow>? = none, looks_left = max_looks
   var blame = List.filled(printed.size, 1.0)
   loop {

@@ -1,10 +1,11 @@
+import ./board { Side }
 import ./model
 import ./sketch
 
 type SmallSide = Int where 2 <= it <= 5  // The model's own search is slow on larger grids.
 
 fn from_empty_border(side: Side, printed: [Clue], max_looks: Size? = none) -> Outcome {
-  run(side, printed, solver.all_choices(side), max_looks)
+  run(printed, solver.all_choices(side), max_looks)
 }
 
 test "the search finds no answer, one or several, as the model does" (side: SmallSide, seed: u64) {
