@@ -10,7 +10,7 @@ import ./solver
 const max_decided_side = 8
 
 // README.md gives this limit. It has to be used up well within a minute on a grid of 30.
-const max_looks = 4_000_000
+const max_looks = 10_000_000
 
 pub data Graded { grade: Grade, answer: List<Arrow>, comparisons: Size, spare: List<Clue> }
 
@@ -42,10 +42,19 @@ pub fn check(side: Side, printed: [Clue]) -> Verdict {
 }
 
 fn assess(side: Side, printed: [Clue], grade: Grade, take answer: List<Arrow>) -> Graded {
-  comparisons = solver.steps(side, printed).count(evidence => evidence is :pair(_, _))
-  Graded { grade, answer, comparisons, spare: spare_numbers(side, printed, grade.method) }
+  steps = solver.steps(side, printed)
+  comparisons = steps.count(evidence => evidence is :pair(_, _))
+  used = printed.filter(clue => steps.any(evidence => evidence.numbers().has(clue)))
+
+  // A crowded grid is slow to solve, but the few numbers that the steps used can spare most others.
+  spare = printed.filter(clue => {
+    solves_without(side, used, clue, grade.method)
+      or solves_without(side, printed, clue, grade.method)
+  })
+
+  Graded { grade, answer, comparisons, spare }
 }
 
-fn spare_numbers(side: Side, printed: [Clue], method: Method) -> List<Clue> {
-  printed.filter(clue => solver.solves(side, printed.filter(other => other != clue), method))
+fn solves_without(side: Side, printed: [Clue], clue: Clue, method: Method) -> Bool {
+  solver.solves(side, printed.filter(other => other != clue), method)
 }
