@@ -7,7 +7,7 @@ import ./checker
 import ./maker { Grade, Puzzle }
 import ./report
 import ./svg
-import ./typed
+import ./typed { Name }
 
 // Makes an arrows puzzle, saves it and its key as SVG, and prints the two files' names.
 // By default, it's a hard grid of 6.
@@ -18,29 +18,34 @@ data Options {
   out: cli.File?,  // where to save (the current folder if left out)
   text: Bool,      // print the puzzle as text instead of saving it
   check: Bool,     // check a grid from standard input instead of making one
+  name: Name?,     // with --check, save an easy or hard grid's pages under this name
 }
   where not (check and (size is not none or grade is not none or seed is not none or text)),
-    "--check can't be used with --size, --grade, --seed or --text"
+    "--check can't be used with --size, --grade, --seed or --text",
+    check or name is none, "--name needs --check"
 
 Options is cli.Cli {
-  size as "--size N", grade as "--grade", seed as "--seed N", out as "-o --out FOLDER"
+  size as "--size N",
+  grade as "--grade",
+  seed as "--seed N",
+  out as "-o --out FOLDER",
+  name as "--name NAME"
 }
 
 // A random seed is printed on the page, so it's kept short enough to type.
 const random_seeds = 1_000_000_000
 
-fn make(options: Options) -> Puzzle {
-  seed = options.seed else u64(Random.below(random_seeds))
-  maker.make(options.size else 6, options.grade else :hard, seed)
-}
-
-fn print_text(puzzle: Puzzle) {
-  Console.print("# {puzzle.side} {puzzle.grade.name} {puzzle.seed}")
-  for row in typed.rows(puzzle.side, puzzle.printed) { Console.print(row) }
+fn make_folder(options: Options) -> Path {
+  folder: Path = options.out?.path() else "."
+  io.make_folders(folder)
+  folder
 }
 
 fn save(folder: Path, puzzle: Puzzle) {
-  stem = "arrows-{puzzle.side}-{puzzle.grade.name}-{puzzle.seed}"
+  stem = match puzzle.origin {
+    :seed(seed) => "arrows-{puzzle.side}-{puzzle.grade.name}-{seed}"
+    :name(name) => "arrows-{name}"
+  }
 
   // The key goes first, so that a run that's cut short never leaves a puzzle without its key.
   io.save("{folder}/{stem}-key.svg", svg.key_page(puzzle))
@@ -48,20 +53,32 @@ fn save(folder: Path, puzzle: Puzzle) {
   Console.print("{stem}.svg\n{stem}-key.svg")
 }
 
-fn run_maker(options: Options) {
-  if options.text { return print_text(make(options)) }
+fn run_maker(options: Options) -> u8 {
+  side = options.size else 6
+  grade = options.grade else :hard
+  seed = options.seed else u64(Random.below(random_seeds))
+  if options.text {
+    rows = typed.rows(side, maker.make(side, grade, seed).printed)
+    Console.print("# {side} {grade.name} {seed}\n{rows.join("\n")}")
+  } else {
+    // A large puzzle is slow to make, so a wrong folder is reported first.
+    folder = make_folder(options)
+    save(folder, maker.make(side, grade, seed))
+  }
 
-  // A large puzzle is slow to make, so a wrong folder is reported first.
-  folder: Path = options.out?.path() else "."
-  io.make_folders(folder)
-  save(folder, make(options))
+  0
 }
 
-fn run_checker() -> u8 {
+fn run_checker(options: Options) -> u8 {
   grid = typed.parse(io.read_stdin()) catch e { return io.report(2, "arrows: {e}") }
   verdict = checker.check(grid.side, grid.printed)
   Console.print(report.text(grid.side, verdict))
-  if verdict is :graded(_) { 0 } else { 3 }
+  :graded(graded) = verdict else return 3
+  if options.name is some(name) {
+    save(make_folder(options), maker.from_typed(grid, name, graded.grade, graded.answer))
+  }
+
+  0
 }
 
 // By itself, cli leaves out the range when a size has too many digits for an Int.
@@ -72,7 +89,7 @@ fn with_size_range(take error: cli.Error) -> cli.Error {
 
 fn main() -> u8 {
   options = cli.read<Options>("arrows") catch e { return cli.report(with_size_range(e)) }
-  if options.check { return run_checker() }
-  run_maker(options) catch e { return io.report(1, "arrows: {e}") }
-  0
+  (if options.check { run_checker(options) } else { run_maker(options) }) catch e {
+    io.report(1, "arrows: {e}")
+  }
 }

@@ -1,5 +1,8 @@
 // These tests run the real main on a simulated machine.
 import server/scenarios { CommandResult, read_file, run_command, write_file }
+import ./reading
+import ./sketch
+import ./model
 
 fn with_tool(scene: fn()) {
   scenarios.run(
@@ -205,6 +208,102 @@ test "--check refuses the options that make a puzzle, even with their default va
     for option in ["--size 6", "--grade hard", "--seed 2", "--text"] {
       expect run_command("--check {option}", input: hard_6_2)
         == refusal("--check can't be used with --size, --grade, --seed or --text (see --help)")
+    }
+  })
+}
+
+test "--name saves pages with every typed number, the grade that was found and the name"
+    with scenarios {
+  with_tool(() => {
+    expect run_command("--check --name may-2 --out pages", input: edited_grid)
+      == CommandResult { stdout: edited_report + "arrows-may-2.svg\narrows-may-2-key.svg\n" }
+    page = read_file("pages/arrows-may-2.svg") else panic("no page")
+    key = read_file("pages/arrows-may-2-key.svg") else panic("no key")
+    for drawn in [page, key] {
+      expect reading.numbers(drawn) == sketch.numbers("1.32/43.4/0.2./...2")
+      expect drawn.contains(">4 × 4 · easy · may-2<")
+    }
+
+    expect reading.arrows(page).is_empty()
+    expect Set.of(reading.arrows(key)) == model.aims(sketch.arrows(4, "↘↓↙↓ ↗↑↑↖ ↘→↘→ ←↙↖↖"))
+    expect reading.highlighted(key) == [board.Point { row: 2, column: 0 }]
+    expect reading.caption(key).starts_with("Start with the circled 0.")
+  })
+}
+
+test "one of our own puzzles, typed again, gets the same pages but for the name" (
+  grade: Grade,
+  seed: u64,
+) with scenarios {
+  with_tool(() => {
+    options = "--size 5 --grade {grade.name} --seed {seed}"
+    expect run_command(options).exit_code == 0
+    expect run_command(
+      "--check --name again",
+      input: run_command("{options} --text").stdout,
+    ).exit_code == 0
+    for ending in [".svg", "-key.svg"] {
+      own = read_file("arrows-5-{grade.name}-{seed}{ending}") else panic("not saved")
+      expect read_file("arrows-again{ending}") == own.replace("no. {seed}<", "again<")
+    }
+  })
+}
+
+test "with any other verdict, --name saves nothing" with scenarios {
+  with_tool(() => {
+    expect run_command("--check --name june", input: ambiguous_grid)
+      == CommandResult { exit_code: 3, stdout: ambiguous_report }
+    for input in [ambiguous_grid, guessing_grid, impossible_grid] {
+      expect run_command("--check --name june", input: input)
+        == run_command("--check", input: input)
+      expect read_file("arrows-june.svg") is none and read_file("arrows-june-key.svg") is none
+      expect run_command("--check --name june --out taken/may", input: input).exit_code == 3
+    }
+  })
+}
+
+test "a name may have 30 small letters, digits and hyphens, after a first letter" with scenarios {
+  with_tool(() => {
+    for name in ["a", "z9-", "key", "monkey", "a-keys", "a-key-0", "w".repeat(30)] {
+      expect run_command("--check --name {name}", input: edited_grid)
+        == CommandResult { stdout: edited_report + "arrows-{name}.svg\narrows-{name}-key.svg\n" }
+    }
+  })
+}
+
+test "a bad name, or a name without --check, exits with 2" with scenarios {
+  with_tool(() => {
+    for name in [
+      "",
+      "4-easy-3",
+      "-a",
+      "May",
+      "mAy",
+      "a_b",
+      "a b",
+      "a.b",
+      "a/b",
+      "é",
+      "aé",
+      "may-key",
+      "w".repeat(31),
+    ] {
+      expect run_command("--check '--name={name}'", input: edited_grid) == refusal(
+        "--name: must be 1 to 30 small letters, digits and hyphens, begin with a letter, and not end in -key (see --help)"
+      )
+    }
+
+    expect run_command("--name may") == refusal("--name needs --check (see --help)")
+    expect run_command("--name may --text") == refusal("--name needs --check (see --help)")
+  })
+}
+
+test "a typed grid that can't be saved is still reported, and exits with 1" with scenarios {
+  with_tool(() => {
+    expect run_command("--check --name may --out taken/may", input: edited_grid) == CommandResult {
+      exit_code: 1,
+      stdout: edited_report,
+      stderr: "arrows: \"taken/may\": it isn't a folder\n",
     }
   })
 }

@@ -4,16 +4,20 @@ import ./board { Arrow, Side }
 import ./clues { Clue, fits, is_unambiguous }
 import ./reasoning { Choices, Method, allows, gets_stuck, is_needed }
 import ./solver
+import ./typed { Grid, Name }
 
 pub table Grade | method: Method {
   easy          | :one_at_a_time
   hard          | :comparing
 }
 
+// We made a puzzle that has a seed, and somebody typed one that has a name.
+pub type Origin = seed(u64) | name(Name)
+
 pub type Puzzle {
   pub readonly side: Side,
   pub readonly grade: Grade,
-  pub readonly seed: u64,
+  pub readonly origin: Origin,
   pub readonly printed: List<Clue>,
   pub readonly answer: List<Arrow>,
 }
@@ -29,11 +33,28 @@ pub type Puzzle {
   // One number at a time finishes an easy grid. It can't finish a hard one, but comparing does.
   claim gets_stuck(@side, @printed, :one_at_a_time) == (@grade is :hard)
   claim not gets_stuck(@side, @printed, :comparing)
-  // No number can be spared.
-  claim every clue in @printed { is_needed(@side, @printed, clue, @grade.method) }
+  // In one that we made, no number can be spared.
+  claim if @origin is :seed(_) {
+    every clue in @printed { is_needed(@side, @printed, clue, @grade.method) }
+  }
+
+// Whether these are the only arrows that fit, and the grid has this grade.
+pub spec fn is_puzzle(side: Side, printed: [Clue], grade: Grade, answer: [Arrow]) -> Bool {
+  fits(side, printed, answer)
+    and is_unambiguous(side, printed)
+    and gets_stuck(side, printed, :one_at_a_time) == (grade is :hard)
+    and not gets_stuck(side, printed, :comparing)
+}
+
+pub fn from_typed(grid: Grid, name: Name, grade: Grade, answer: List<Arrow>) -> Puzzle {
+  proved require is_puzzle(grid.side, grid.printed, grade, answer)
+  claim result.side == grid.side and result.printed == grid.printed and result.origin == :name(name)
+
+  Puzzle { side: grid.side, grade, origin: :name(name), printed: grid.printed, answer }
+}
 
 pub fn make(side: Side, grade: Grade, seed: u64) -> Puzzle {
-  claim result.side == side and result.grade == grade and result.seed == seed
+  claim result.side == side and result.grade == grade and result.origin == :seed(seed)
   claim solver.solves(side, result.printed, grade.method)
   claim if grade is :hard { not solver.solves(side, result.printed, :one_at_a_time) }
 
@@ -44,7 +65,7 @@ pub fn make(side: Side, grade: Grade, seed: u64) -> Puzzle {
     prove fits(side, printed, answer) and not gets_stuck(side, printed, grade.method)
     prove clues.has_answer(side, printed)
     if grade is :easy or not solver.solves(side, printed, :one_at_a_time) {
-      return Puzzle { side, grade, seed, printed, answer }
+      return Puzzle { side, grade, origin: :seed(seed), printed, answer }
     }
   }
 }

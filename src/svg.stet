@@ -80,6 +80,11 @@ fn explain(evidence: Evidence) -> List<Text> {
 fn page(title: Str, puzzle: Puzzle, layers: [Html], caption: [Text]) -> Text {
   scale = (F64(board_width) / F64((puzzle.side + 2) * cell)).to_fixed(6)
   middle = page_width / 2
+  label: Text = match puzzle.origin {
+    :seed(seed) => "no. {seed}"
+    :name(name) => name
+  }
+
   var lines = List<Html>()
   for at, line in caption {
     lines.push("<text x='{middle}' y='{board_top + board_width + 42 + 22 * at}'>{line}</text>\n")
@@ -89,7 +94,7 @@ fn page(title: Str, puzzle: Puzzle, layers: [Html], caption: [Text]) -> Text {
     <svg xmlns='http://www.w3.org/2000/svg' width='{page_width}' height='{page_height}' viewBox='0 0 {page_width} {page_height}' font-family='Helvetica, Arial, sans-serif' text-anchor='middle' fill='{ink}'>
     <rect width='{page_width}' height='{page_height}' fill='white'/>
     <text x='{middle}' y='50' font-size='28' font-weight='bold'>{title}</text>
-    <text x='{middle}' y='77' font-size='15'>{puzzle.side} × {puzzle.side} · {puzzle.grade.name} · no. {puzzle.seed}</text>
+    <text x='{middle}' y='77' font-size='15'>{puzzle.side} × {puzzle.side} · {puzzle.grade.name} · {label}</text>
     <g transform='translate({board_left} {board_top}) scale({scale})'>
     {Html.join(layers)}</g>
     <g id='caption' font-size='15'>

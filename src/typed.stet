@@ -6,6 +6,19 @@ pub type Grid { pub readonly side: Side, pub readonly printed: List<Clue> }
   claim every clue in @printed { board.is_square(@side, clue.square) }
   claim clues.is_in_reading_order(@printed)
 
+// A name goes into the names of two files. It can't begin with a digit or end in "-key", so that it
+// never replaces a page of a seeded puzzle or of another name.
+pub type Name = Text
+  where is_name(it),
+    "must be 1 to 30 small letters, digits and hyphens, begin with a letter, and not end in -key"
+
+fn is_name(text: Str) -> Bool {
+  1 <= text.size <= 30
+    and text[0] is 'a'..='z'
+    and text.bytes.all(byte => byte is 'a'..='z' | '0'..='9' | '-')
+    and not text.ends_with("-key")
+}
+
 // Lines count from 1, and include those that are ignored.
 pub type NotAGrid =
   | wrong_character(line: Int)
