@@ -21,16 +21,42 @@ pub type Verdict =
   | no_answer
   | undecided
 
+// Whether these are just the numbers that the method can do without, in reading order.
+spec fn lists_spare(side: Side, printed: [Clue], method: Method, spare: [Clue]) -> Bool {
+  (every clue: Clue {
+    spare.has(clue) == (printed.has(clue) and not is_needed(side, printed, clue, method))
+  }) and if clues.is_in_reading_order(printed) { clues.is_in_reading_order(spare) }
+}
+
 pub fn check(side: Side, printed: [Clue]) -> Verdict {
-  alone = solver.deduce(side, printed, :one_at_a_time)
-  if solver.is_settled(alone) {
-    return :graded(assess(side, printed, :easy, solver.settled_arrows(alone)))
+  claim if result is :graded(graded) {
+    maker.is_puzzle(side, printed, graded.grade, graded.answer)
+      and lists_spare(side, printed, graded.grade.method, graded.spare)
   }
+
+  claim if result is :needs_guessing(answer) {
+    fits(side, printed, answer)
+      and clues.is_unambiguous(side, printed)
+      and gets_stuck(side, printed, :comparing)
+  }
+
+  claim if result is :several_answers(first, second) {
+    first != second and fits(side, printed, first) and fits(side, printed, second)
+  }
+
+  claim if result is :no_answer { not clues.has_answer(side, printed) }
+  claim if result is :undecided { side > 8 and gets_stuck(side, printed, :comparing) }
 
   compared = solver.deduce(side, printed, :comparing)
   if solver.is_settled(compared) {
-    return :graded(assess(side, printed, :hard, solver.settled_arrows(compared)))
+    answer = solver.settled_arrows(compared)
+    proof reasoning.last_arrows_are_exact(compared, printed, answer)
+    prove fits(side, printed, answer) and solver.solves(side, printed, :comparing)
+    grade: Grade = if solver.solves(side, printed, :one_at_a_time) { :easy } else { :hard }
+    return :graded(assess(side, printed, grade, answer))
   }
+
+  if compared.any(open => open.is_empty()) { return :no_answer }
 
   limit: Size? = if side > max_decided_side { max_looks } else { none }
   match search.run(printed, compared, limit) {
@@ -42,19 +68,42 @@ pub fn check(side: Side, printed: [Clue]) -> Verdict {
 }
 
 fn assess(side: Side, printed: [Clue], grade: Grade, take answer: List<Arrow>) -> Graded {
+  proved require clues.has_answer(side, printed)
+  claim result.grade == grade and result.answer == old answer
+  claim lists_spare(side, printed, grade.method, result.spare)
+
   steps = solver.steps(side, printed)
   comparisons = steps.count(evidence => evidence is :pair(_, _))
   used = printed.filter(clue => steps.any(evidence => evidence.numbers().has(clue)))
-
-  // A crowded grid is slow to solve, but the few numbers that the steps used can spare most others.
-  spare = printed.filter(clue => {
-    solves_without(side, used, clue, grade.method)
-      or solves_without(side, printed, clue, grade.method)
-  })
-
+  spare = printed.filter(clue => is_spare(side, printed, used, clue, grade.method))
   Graded { grade, answer, comparisons, spare }
 }
 
-fn solves_without(side: Side, printed: [Clue], clue: Clue, method: Method) -> Bool {
-  solver.solves(side, printed.filter(other => other != clue), method)
+// A crowded grid is slow to solve, so this first tries just the few numbers that its steps used.
+fn is_spare(side: Side, printed: [Clue], used: [Clue], clue: Clue, method: Method) -> Bool {
+  proved require clues.has_answer(side, printed), every own in used { printed.has(own) }
+  claim result == not is_needed(side, printed, clue, method)
+
+  few = used.filter(other => other != clue)
+  rest = printed.filter(other => other != clue)
+  prove clues.has_answer(side, rest)
+  proof reasoning.still_stuck_with_fewer(side, few, rest, method)
+  solver.solves(side, few, method) or solver.solves(side, rest, method)
+}
+
+// A puzzle that we make checks as its own grade, with its key's arrows and no spare number.
+pub proof fn own_puzzles_pass(puzzle: maker.Puzzle) {
+  require puzzle.origin is :seed(_)
+  claim check(puzzle.side, puzzle.printed) is :graded(graded)
+    and graded.grade == puzzle.grade
+    and graded.answer == puzzle.answer
+    and graded.spare.is_empty()
+
+  verdict = check(puzzle.side, puzzle.printed)
+  prove clues.has_answer(puzzle.side, puzzle.printed)
+  prove verdict is :graded(_)
+  if verdict is :graded(found) {
+    prove found.grade == puzzle.grade and found.answer == puzzle.answer
+    prove if found.spare.size > 0 { found.spare.has(found.spare[0]) }
+  }
 }

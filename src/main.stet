@@ -35,6 +35,9 @@ Options is cli.Cli {
 // A random seed is printed on the page, so it's kept short enough to type.
 const random_seeds = 1_000_000_000
 
+// So a page is only ever saved for a Puzzle, which has exactly one answer.
+claim never uses files except [make_folder, save]
+
 fn make_folder(options: Options) -> Path {
   folder: Path = options.out?.path() else "."
   io.make_folders(folder)
@@ -54,6 +57,8 @@ fn save(folder: Path, puzzle: Puzzle) {
 }
 
 fn run_maker(options: Options) -> u8 {
+  claim if options.text { make_folder never called and save never called }
+
   side = options.size else 6
   grade = options.grade else :hard
   seed = options.seed else u64(Random.below(random_seeds))
@@ -70,6 +75,14 @@ fn run_maker(options: Options) -> u8 {
 }
 
 fn run_checker(options: Options) -> u8 {
+  claim before make_folder(_) {
+    options.name is not none and checker.check returned :graded(_)
+  }
+
+  claim before save(_, _) {
+    options.name is not none and checker.check returned :graded(_)
+  }
+
   grid = typed.parse(io.read_stdin()) catch e { return io.report(2, "arrows: {e}") }
   verdict = checker.check(grid.side, grid.printed)
   Console.print(report.text(grid.side, verdict))

@@ -113,7 +113,7 @@ pub spec fn is_needed(side: Side, printed: [Clue], clue: Clue, method: Method) -
   gets_stuck(side, printed.filter(other => other != clue), method)
 }
 
-proof fn still_stuck_with_fewer(side: Side, fewer: [Clue], more: [Clue], method: Method) {
+pub proof fn still_stuck_with_fewer(side: Side, fewer: [Clue], more: [Clue], method: Method) {
   require every clue in fewer { more.has(clue) }
   claim if gets_stuck(side, more, method) { gets_stuck(side, fewer, method) }
 }
@@ -130,4 +130,16 @@ pub proof fn still_needed_among_fewer(side: Side, fewer: [Clue], more: [Clue], m
       method,
     )
   }
+}
+
+// If one set of arrows is left, and no number rules any of them out, then it gives every count.
+pub proof fn last_arrows_are_exact(choices: [List<Arrow>], printed: [Clue], last: [Arrow]) {
+  require choices.size > 0, is_stuck(choices, printed, :one_at_a_time), allows(choices, last)
+  require every arrows: List<Arrow> {
+    if allows(choices, arrows) { arrows == last }
+  }
+
+  claim every clue in printed { is_exact(clue, last) }
+
+  prove is_safe(choices, 0, last[0], printed, :one_at_a_time)
 }

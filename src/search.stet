@@ -1,25 +1,53 @@
 // Finds a grid's answers by trial and error, from where the solver got stuck.
 import ./board { Arrow }
-import ./clues { Clue, fits }
-import ./reasoning { Choices, allows }
+import ./clues { Clue, is_exact }
+import ./reasoning { Choices, allows, has_no_empty_box, is_within }
 import ./solver
 
 pub type Outcome = no_answer | one(List<Arrow>) | several(List<Arrow>, List<Arrow>) | gave_up
 
+// Whether these arrows are all still open, and give every number its count.
+pub spec fn is_answer(choices: [List<Arrow>], printed: [Clue], arrows: [Arrow]) -> Bool {
+  allows(choices, arrows) and every clue in printed { is_exact(clue, arrows) }
+}
+
 // Stops at the second answer. It gives up once it has looked at a number `max_looks` times, which
 // doesn't depend on the machine as a time limit would.
-pub fn run(printed: [Clue], take start: Choices, max_looks: Size?) -> Outcome {
+pub fn run(printed: [Clue], start: Choices, max_looks: Size?) -> Outcome {
+  proved require start.size > 0 and has_no_empty_box(start)
+  claim match result {
+    :no_answer => every arrows: List<Arrow> { not is_answer(start, printed, arrows) }
+    :one(answer) => every arrows: List<Arrow> {
+      is_answer(start, printed, arrows) == (arrows == answer)
+    }
+    :several(first, second) =>
+      first != second and is_answer(start, printed, first) and is_answer(start, printed, second)
+    :gave_up => max_looks is not none
+  }
+
   var pending: List<Choices> = [start], found: List<Arrow>? = none, looks_left = max_looks
   var blame = List.filled(printed.size, 1.0)
   loop {
+    invariant blame.size == printed.size and (looks_left is none) == (max_looks is none)
+    invariant every branch in pending { is_within(branch, start) and has_no_empty_box(branch) }
+    invariant if found is some(answer) { is_answer(start, printed, answer) }
+
+    // No answer is lost.
+    invariant every arrows: List<Arrow> {
+      if is_answer(start, printed, arrows) {
+        found == arrows or any branch in pending { allows(branch, arrows) }
+      }
+    }
+
     var choices = pending.pop() else break
     match follow(edit choices, printed, edit looks_left) {
       :out_of_looks => return :gave_up
       :contradiction(at) => blame[at] += 1.0
       :stuck => if box_to_guess(choices, printed, blame) is some(at) {
-        for arrow in choices[at] { pending.push(with_guess(choices, at, arrow)) }
+        pending.append(guesses(choices, at))
       } else {
         answer = solver.settled_arrows(choices)
+        proof reasoning.last_arrows_are_exact(choices, printed, answer)
         if found is some(first) and first != answer { return :several(first, answer) }
         found = answer
       }
@@ -29,10 +57,21 @@ pub fn run(printed: [Clue], take start: Choices, max_looks: Size?) -> Outcome {
   if found is some(answer) { :one(answer) } else { :no_answer }
 }
 
-fn with_guess(choices: Choices, at: Size, arrow: Arrow) -> Choices {
-  var guessed = copy choices
-  guessed[at] = [arrow]
-  guessed
+// Returns a border for each arrow that this box may take.
+fn guesses(choices: Choices, at: Size) -> List<Choices> {
+  proved require at < choices.size and has_no_empty_box(choices)
+  claim every branch in result { is_within(branch, choices) and has_no_empty_box(branch) }
+  claim every arrows: List<Arrow> {
+    if allows(choices, arrows) {
+      any branch in result { allows(branch, arrows) }
+    }
+  }
+
+  choices[at].map(arrow => {
+    var guessed = copy choices
+    guessed[at] = [arrow]
+    guessed
+  })
 }
 
 // A contradiction holds the position of a number that can't be met.
@@ -40,10 +79,27 @@ type Ending = stuck | contradiction(Size) | out_of_looks
 
 // Rules out all that the numbers show, one at a time.
 fn follow(edit choices: Choices, printed: [Clue], edit looks_left: Size?) -> Ending {
+  proved require has_no_empty_box(choices)
+  claim is_within(choices, old choices)
+  claim every arrows: List<Arrow> {
+    if is_answer(old choices, printed, arrows) { allows(choices, arrows) }
+  }
+
+  claim (looks_left is none) == (old looks_left is none)
+  claim match result {
+    :stuck => has_no_empty_box(choices) and reasoning.is_stuck(choices, printed, :one_at_a_time)
+    :contradiction(at) => at < printed.size and not has_no_empty_box(choices)
+    :out_of_looks => looks_left is not none
+  }
+
   var progressed = true
   while progressed {
     progressed = false
     for at, clue in printed {
+      invariant if not progressed {
+        every earlier in printed[..at] { solver.Evidence.one(earlier).is_spent(choices) }
+      }
+
       if looks_left is some(left) {
         if left == 0 { return :out_of_looks }
         looks_left = left - 1
@@ -63,6 +119,9 @@ fn follow(edit choices: Choices, printed: [Clue], edit looks_left: Size?) -> End
 // causes, and the boxes that matter to such numbers go first. Otherwise one bad corner of a grid
 // would be found again under every guess about the rest.
 fn box_to_guess(choices: Choices, printed: [Clue], blame: [F64]) -> Size? {
+  require blame.size == printed.size
+  claim if result is some(at) { at < choices.size } else { solver.is_settled(choices) }
+
   var best: Size? = none, best_score = 0.0
   for at, open in choices {
     if open.size == 1 { continue }

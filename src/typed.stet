@@ -42,6 +42,8 @@ const ignored = ascii_set(" \t\r")
 pub fn parse(input: [u8]) -> Grid {
   var found = List<List<u8>>()
   for at, line in input.split('\n').list() {
+    invariant every earlier in found { earlier.size == found[0].size }
+
     row = line.filter(byte => not ignored.has(byte))
     if row.is_empty() or row[0] == '#' { continue }
     if not row.all(byte => byte.is_digit() or byte == '.') { fail NotAGrid.wrong_character(at + 1) }
@@ -57,9 +59,10 @@ pub fn parse(input: [u8]) -> Grid {
     fail NotAGrid.wrong_shape(found.size, width)
   }
 
-  printed = board.squares(width)
-    .filter(square => found[square.row][square.column] != '.')
-    .map(square => Clue { square, count: found[square.row][square.column] - '0' })
+  printed = board.squares(width).filter_map(square => {
+    Clue { square, count: try found[square.row][square.column].to_digit(10) }
+  })
+
   Grid { side: width, printed }
 }
 
