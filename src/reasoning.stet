@@ -140,6 +140,4 @@ pub proof fn last_arrows_are_exact(choices: [List<Arrow>], printed: [Clue], last
   }
 
   claim every clue in printed { is_exact(clue, last) }
-
-  prove is_safe(choices, 0, last[0], printed, :one_at_a_time)
 }

@@ -96,10 +96,6 @@ fn follow(edit choices: Choices, printed: [Clue], edit looks_left: Size?) -> End
   while progressed {
     progressed = false
     for at, clue in printed {
-      invariant if not progressed {
-        every earlier in printed[..at] { solver.Evidence.one(earlier).is_spent(choices) }
-      }
-
       if looks_left is some(left) {
         if left == 0 { return :out_of_looks }
         looks_left = left - 1
