@@ -5,7 +5,8 @@ straight or diagonally inward, and each number tells how many arrows point throu
 
 The program chooses the arrows, computes the counts, and erases every number that its solver can
 spare. It saves two SVG pages: the puzzle, and a key. The key shows the arrows, circles the numbers
-that give the first deduction, and marks the directions that they rule out.
+that give the first deduction, and marks the directions that they rule out. It can also check a grid
+that somebody typed, and draw the same pages for that.
 
 ## Running it
 
@@ -21,6 +22,9 @@ The last one saves `arrows-8-easy-42.svg` and `arrows-8-easy-42-key.svg`, and pr
 | `--grade easy` or `hard` | hard | An easy grid can be solved one number at a time. A hard one can't, and needs two numbers on the same row, column or diagonal to be compared. Neither needs a guess |
 | `--seed N` | random | The same size, grade and seed give the same puzzle. All three are printed on the page |
 | `-o`, `--out FOLDER` | `.` | Where to save. It's made if it's missing, and may be a link |
+| `--text` | | Print the puzzle as text instead of saving it, under a line such as `# 6 hard 3` |
+| `--check` | | Check a grid from standard input. It can't go with `--size`, `--grade`, `--seed` or `--text` |
+| `--name NAME` | | With `--check`, also save an easy or hard grid's pages |
 
 An easy and a hard puzzle have unrelated answers, whatever their seeds. The smallest grids have so few
 answers that two may still coincide by chance.
@@ -28,6 +32,39 @@ answers that two may still coincide by chance.
 It exits with 2 for a wrong option, and with 1 if it can't save. If it saves the pages but can't print
 their names, it exits with 101, or with 141 for a closed pipe. A hard grid of 12 takes about half a
 second, one of 20 a few seconds, and one of 30 up to two minutes.
+
+## Checking a grid
+
+    tmp/main --seed 2 --text > tmp/grid.txt
+    tmp/main --check --name may --out tmp/may < tmp/grid.txt
+
+A grid has one line for each row, and a digit or a `.` for each square. It's square, of size 2 to 30.
+Spaces, tabs, carriage returns, blank lines and lines that begin with `#` are ignored.
+
+| The first line | Meaning | What follows | Exit code |
+|-|-|-|-|
+| `easy` or `hard` | As for our own puzzles | The answer, `comparisons:` and `spare:` | 0 |
+| `needs guessing` | Just one answer fits, but comparing can't finish it | The answer | 3 |
+| `several answers` | More than one fits | Two of them, the one whose text sorts earlier first | 3 |
+| `no answer` | None fits | Nothing | 3 |
+| `undecided` | Comparing can't finish it, and the search gave up | Nothing | 3 |
+
+- An answer is four lines, `top:`, `bottom:`, `left:` and `right:`. Each gives its arrows from left to
+  right or from top to bottom, as N, NE, E and so on. N is up the page.
+- `comparisons:` counts the steps that use a pair, when each is chosen as the first deduction is.
+- `spare:` lists each number that could go by itself, with the grade's way of solving still finishing
+  the grid, or says `none`. `r1c3` is row 1, column 3.
+
+**The search's limit.** Up to size 8 there's none, and the slowest grid that we could find takes under a
+second. Above that, the search gives up after 10 million looks at a number, which takes about 10 seconds
+on a grid of 30. It counts work and not time, so the same grid gets the same report on any machine.
+Listing the spare numbers has no limit, and takes about 8 seconds for a hard grid of 30 with 600 numbers.
+
+`--name may` saves an easy or hard grid as `arrows-may.svg` and `arrows-may-key.svg`, with every typed
+number, and prints those names after the report. A name has at most 30 small letters a to z, digits and
+hyphens, begins with a letter, and doesn't end in `-key`. Without a name, or with any other verdict, no
+file or folder is made. Input that isn't a grid exits with 2, and the message names the first line that
+has a wrong character or length.
 
 ## How far it can be trusted
 
@@ -48,14 +85,26 @@ The maker gets there by checking each grid with its solver, on every run, and dr
 to. It's proved that those checks can't be skipped, and that the solver neither gives up early nor uses
 more than the grade allows. src/reasoning.stet says what "stuck" means, without the solver's code.
 
-It's also proved that the command never panics, whatever its options are.
+**Proved,** for the verdict on any grid, once it has been read:
+- `easy` and `hard` mean what they do above, and the answer is the only one that fits. The spare numbers
+  are just those that the grade's way of solving can do without, in reading order.
+- With `needs guessing`, the answer is the only one that fits, and comparing gets stuck.
+- With `several answers`, the two differ, and both fit.
+- With `no answer`, no set of arrows fits.
+- `undecided` is only given above size 8, and only if comparing gets stuck.
+- Every puzzle that the maker returns checks as its own grade, with its own arrows and no spare number.
+- Pages are only saved for a grid with exactly one answer. `--check` only saves or makes a folder if it
+  has a name and the verdict is `easy` or `hard`, and `--text` never does.
+
+It's also proved that the command never panics, whatever its options and its input are.
 
 **Where the proofs stop:**
-- They end at the puzzle and its first deduction, and don't cover what's on the pages or in the files.
-- They don't say that the maker's search ends, or that there's enough memory for it.
+- They end at the puzzle, its first deduction and the verdict. They don't cover how a grid is read or
+  written as text, the report's words, or what's on the pages or in the files.
+- They don't say that the maker's search or the checker's ends, or that there's enough memory for it.
 - A comparison only asks whether the difference is too high or too low to reach. A cleverer solver
   might spare more numbers, and so might erasing in another order.
-- They don't say which pair gives the first deduction, if several could.
+- They don't say which pair gives the first deduction, if several could, or cover `comparisons:`.
 - They take the eight directions from a table, which is only tested.
 
 **Only tested:**
@@ -75,9 +124,18 @@ It's also proved that the command never panics, whatever its options are.
 - The command's options, files and exit codes. A script checks that the pages land where the folder's
   name leads, through links too.
 - The maker's search ends.
+- On generated grids of 2 to 5, the model takes the same steps, and agrees about the verdict, the
+  comparisons and the spare numbers.
+- A grid of any size reads back as it was written, and a wrong line is named.
+- A typed grid's pages show all of its numbers. Those of a retyped puzzle of 5 differ from its own only
+  in the name.
+- A script gives the checker awkward grids of 8 and of 30, allows each a minute, and follows the arrows
+  of every answer that's printed.
 
 ## The code
 
 In src/, `board` has the geometry and `clues` says what fits. `solver` makes deductions, `maker` uses
 it to build a puzzle, `svg` draws the pages, and `main` is the command. `reasoning` defines what the
-numbers can show, and `proofs/solver` has the lemmas that tie the solver to that.
+numbers can show, and `proofs/solver` has the lemmas that tie the solver to that. `typed` reads and
+writes a grid as text, `checker` gives it a verdict, with `search` for trial and error, and `report`
+words that.
