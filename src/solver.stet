@@ -28,7 +28,7 @@ fn Evidence.target(self) -> Int {
   }
 }
 
-pub spec fn Evidence.holds(self, answer: [Arrow]) -> Bool {
+spec fn Evidence.holds(self, answer: [Arrow]) -> Bool {
   answer.sum(arrow => @weight(arrow)) == @target()
 }
 
@@ -42,7 +42,7 @@ pub spec fn Evidence.permits(self, choices: [List<Arrow>], at: Int, arrow: Arrow
 }
 
 // Whether this evidence has nothing left to rule out.
-pub spec fn Evidence.is_spent(self, choices: [List<Arrow>]) -> Bool {
+spec fn Evidence.is_spent(self, choices: [List<Arrow>]) -> Bool {
   every at, open in choices {
     every arrow in open { @permits(choices, at, arrow) }
   }
@@ -199,7 +199,7 @@ fn exhaust(edit choices: Choices, all_evidence: [Evidence]) {
   }
 }
 
-pub fn singles(printed: [Clue]) -> List<Evidence> {
+fn singles(printed: [Clue]) -> List<Evidence> {
   claim result.size == printed.size and every at, clue in printed { result[at] == :one(clue) }
   claim every answer: List<Arrow> {
     if every clue in printed { is_exact(clue, answer) } {
