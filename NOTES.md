@@ -1,18 +1,23 @@
 # Notes
 
 ## Open questions
-None.
+- Is refusing right when a given arrow would make a hard puzzle easy? It happens for about 1 box in 20
+  at size 6, such as `--seed 3 --given top3`. The ticket keeps the numbers and the name, and rule 4
+  forbids calling that page hard, so we refuse the box. The other way is to let the grade ignore the
+  given arrow, which would change rule 4.
 
 ## Rules that must always hold
 1. Every border box takes one arrow, and every arrow points through at least one square.
 2. Every printed number is exactly the count of arrows that point through it, including zeros.
 3. Only one set of arrows fits a puzzle that we make, and pages are only saved for a grid with exactly
    one answer.
-4. A grid is graded hard only if the solver gets stuck when it considers one number at a time.
+4. A grid is graded hard only if the solver gets stuck when it considers one number at a time,
+   even with the help of a given arrow.
 5. The solver finishes every puzzle: an easy one by single numbers, and a hard one with comparisons.
-6. A puzzle that we make has no number that the solver could spare, by the method of its grade. A typed
-   grid's pages show every typed number, even the spare ones.
+6. A puzzle that we make has no number that the solver could spare, by the method of its grade, unless
+   it's helped by a given arrow. A typed grid's pages show every typed number, even the spare ones.
 7. The key shows the arrows that fit, and highlights the numbers that give the first deduction.
+   That starts from what's on the puzzle page, including a given arrow.
 8. The key of one grade's puzzle is no help with a puzzle of the other grade, whatever their seeds.
 9. The same size, grade and seed always give the same puzzle, in every later version too. A hard
    puzzle's two pages stay the same byte for byte.
@@ -20,6 +25,9 @@ None.
 11. Only a grid above size 8 that comparing can't finish may be `undecided`. The same grid always gets
     the same report.
 12. Every puzzle that we make checks as its own grade, with its key's arrows and no spare number.
+13. A given arrow is the only one on the puzzle page, and is the one that the key shows in that box.
+14. Giving an arrow changes neither the numbers nor the answer. Without `--given`, no page or report
+    shows any sign of it.
 
 ## Other rules
 - Easy and hard are the only grades.
@@ -43,3 +51,8 @@ None.
 - Standard input that can't be read exits with 2, like input that isn't a grid.
 - Saving replaces files of the same name. The key is saved first, so no puzzle is left without one.
 - If a typed grid's pages can't be saved, its report is still printed, without the files' names.
+- A box whose arrow would make a hard puzzle easy can't be given. That's only known once the puzzle is
+  made, so the `--out` folder has been made by then. Without `--seed`, another seed is drawn instead.
+- With a given arrow, the key may circle other numbers than the plain key does, and never has a cross
+  in the given box.
+- A box's name is in small letters. Its direction is only printed once both pages are saved.
