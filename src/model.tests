@@ -42,12 +42,20 @@ fn trails(side: Int) -> List<List<Trail>> {
   })
 }
 
+// Like `trails`, but a given arrow's box has just its trail.
+fn trails_with(side: Int, given: Arrow?) -> List<List<Trail>> {
+  arrow = given else return trails(side)
+  aim = aims([arrow]).keys()[0]
+  at = border(side).find(aim.box) else panic("not a box")
+  with_only(trails(side), at, walk(side, aim.box, aim.step))
+}
+
 pub fn passes(trail: Trail, clue: Clue) -> Bool {
   trail.has((Int(clue.square.row), Int(clue.square.column)))
 }
 
-pub fn boxes_that_reach(side: Int, clue: Clue) -> Int {
-  trails(side).count(own => own.any(trail => passes(trail, clue)))
+pub fn boxes_that_reach(side: Int, clue: Clue, given: Arrow? = none) -> Int {
+  trails_with(side, given).count(own => own.any(trail => passes(trail, clue)))
 }
 
 // Whether the boxes can give this one number its count, if the others are ignored.
@@ -113,8 +121,8 @@ fn prune(
 }
 
 // Returns the arrows that are still possible after all that the method can show.
-pub fn left_by(method: Method, side: Int, printed: [Clue]) -> Set<Aim> {
-  var left = prune(trails(side), printed, [])
+pub fn left_by(method: Method, side: Int, printed: [Clue], given: Arrow? = none) -> Set<Aim> {
+  var left = prune(trails_with(side, given), printed, [])
   if method is :comparing { left = prune(left, printed, overlapping(side, printed)) }
 
   var aims = Set<Aim>()
@@ -136,12 +144,12 @@ fn passing(boxes: [List<Trail>], is_possible: fn([List<Trail>]) -> Bool) -> List
 
 // Solves a step at a time, and returns the numbers that each step used. That's the first number
 // that rules anything out, or else the first pair, by its earlier number and then its later one.
-pub fn steps(side: Int, printed: [Clue]) -> List<List<Clue>> {
+pub fn steps(side: Int, printed: [Clue], given: Arrow? = none) -> List<List<Clue>> {
   compared = overlapping(side, printed)
     .map(pair => [pair.0, pair.1].sorted_by(clue => (clue.square.row, clue.square.column)))
     .sorted_by(pair => pair.map(clue => (clue.square.row, clue.square.column)))
   candidates = printed.map(clue => List.filled(1, clue)) + compared
-  var left = trails(side), taken = List<List<Clue>>()
+  var left = trails_with(side, given), taken = List<List<Clue>>()
   loop {
     used = candidates.first_where(numbers => left_after(left, numbers) != left) else return taken
     left = left_after(left, used)

@@ -108,6 +108,27 @@ pub spec fn gets_stuck(side: Side, printed: [Clue], method: Method) -> Bool {
   }
 }
 
+// Whether the given arrow, if there is one, is the only one open in its box.
+pub spec fn keeps_to(choices: [List<Arrow>], given: Arrow?) -> Bool {
+  every open in choices {
+    every arrow in open { agrees_with(arrow, given) }
+  }
+}
+
+pub spec fn agrees_with(arrow: Arrow, given: Arrow?) -> Bool {
+  if given is some(drawn) and arrow.box == drawn.box { arrow == drawn } else { true }
+}
+
+// Whether one number at a time gets stuck, even for a reader who starts with this arrow.
+pub spec fn stays_hard(side: Side, printed: [Clue], given: Arrow) -> Bool {
+  any choices: Choices {
+    is_border(side, choices)
+      and keeps_to(choices, given)
+      and is_undecided(choices)
+      and is_stuck(choices, printed, :one_at_a_time)
+  }
+}
+
 // Whether the method gets stuck without this number.
 pub spec fn is_needed(side: Side, printed: [Clue], clue: Clue, method: Method) -> Bool {
   gets_stuck(side, printed.filter(other => other != clue), method)

@@ -80,6 +80,34 @@ pub fn all_choices(side: Side) -> Choices {
   board.boxes(side).map(box => board.arrows_from(side, box))
 }
 
+// Returns the border as a reader finds it: empty, but for the given arrow.
+pub fn opening(side: Side, given: Arrow?) -> Choices {
+  proved require if given is some(arrow) { can_be_drawn(side, arrow) }
+  claim if given is none { result == all_choices(side) }
+  claim reasoning.is_border(side, result) and has_no_repeats(result)
+  claim reasoning.keeps_to(result, given) and reasoning.is_undecided(result)
+  claim every other: Choices {
+    if reasoning.is_border(side, other) and reasoning.keeps_to(other, given) {
+      is_within(other, result)
+    }
+  }
+
+  claim every answer: List<Arrow> {
+    if clues.fills_border(side, answer) and has_given(answer, given) { allows(result, answer) }
+  }
+
+  drawn = given else return all_choices(side)
+  all_choices(side).map(open => open.filter(arrow => arrow.box != drawn.box or arrow == drawn))
+}
+
+pub spec fn can_be_drawn(side: Side, arrow: Arrow) -> Bool {
+  board.is_box(side, arrow.box) and board.enters_grid(side, arrow)
+}
+
+pub spec fn has_given(answer: [Arrow], given: Arrow?) -> Bool {
+  if given is some(arrow) { answer.has(arrow) } else { true }
+}
+
 // The least and the most that a box can add to the total weight.
 data Span { least: Weight, most: Weight }
 
@@ -332,6 +360,21 @@ pub fn solves(side: Side, printed: [Clue], method: Method) -> Bool {
   is_settled(deduce(side, printed, method))
 }
 
+// Whether one number at a time finishes the grid, with this arrow to start from.
+pub fn is_easy_with(side: Side, printed: [Clue], given: Arrow) -> Bool {
+  proved require can_be_drawn(side, given)
+  claim if result { not reasoning.stays_hard(side, printed, given) }
+  claim every answer: List<Arrow> {
+    if not result and fits(side, printed, answer) and answer.has(given) {
+      reasoning.stays_hard(side, printed, given)
+    }
+  }
+
+  var choices = opening(side, given)
+  exhaust(edit choices, singles(printed))
+  is_settled(choices)
+}
+
 pub data Deduction { evidence: Evidence, ruled_out: List<Arrow> }
 
 pub fn Evidence.numbers(self) -> List<Clue> {
@@ -345,12 +388,15 @@ pub spec fn Evidence.rules_out(self, choices: [List<Arrow>], arrow: Arrow) -> Bo
   any at, open in choices { open.has(arrow) and not @permits(choices, at, arrow) }
 }
 
-// Returns the solver's first step on an empty border, or none if it can't begin.
-pub fn first_deduction(side: Side, printed: [Clue]) -> Deduction? {
+// Returns the solver's first step on a border that's empty but for the given arrow, or none if it
+// can't begin.
+pub fn first_deduction(side: Side, printed: [Clue], given: Arrow? = none) -> Deduction? {
+  proved require if given is some(arrow) { can_be_drawn(side, arrow) }
+
   // The step is right: no answer has an arrow that it rules out.
   claim if result is some(step) {
     every answer: List<Arrow> {
-      if fits(side, printed, answer) {
+      if fits(side, printed, answer) and has_given(answer, given) {
         every arrow in step.ruled_out { not answer.has(arrow) }
       }
     }
@@ -364,7 +410,7 @@ pub fn first_deduction(side: Side, printed: [Clue]) -> Deduction? {
   // Those numbers are enough, whatever the others are.
   claim if result is some(step) {
     every answer: List<Arrow> {
-      if fits(side, step.evidence.numbers(), answer) {
+      if fits(side, step.evidence.numbers(), answer) and has_given(answer, given) {
         every arrow in step.ruled_out { not answer.has(arrow) }
       }
     }
@@ -373,20 +419,20 @@ pub fn first_deduction(side: Side, printed: [Clue]) -> Deduction? {
   // It lists all that they rule out, and nothing else.
   claim if result is some(step) {
     every arrow: Arrow {
-      step.ruled_out.has(arrow) == step.evidence.rules_out(all_choices(side), arrow)
+      step.ruled_out.has(arrow) == step.evidence.rules_out(opening(side, given), arrow)
     }
   }
 
   // It comes from the first number that shows anything, and from a pair only if there's none.
   claim match result?.evidence {
     some(:one(clue)) => any at, own in printed {
-      own == clue and is_stuck(all_choices(side), printed[..at], :one_at_a_time)
+      own == clue and is_stuck(opening(side, given), printed[..at], :one_at_a_time)
     }
-    some(:pair(_, _)) => is_stuck(all_choices(side), printed, :one_at_a_time)
-    none => is_stuck(all_choices(side), printed, :comparing)
+    some(:pair(_, _)) => is_stuck(opening(side, given), printed, :one_at_a_time)
+    none => is_stuck(opening(side, given), printed, :comparing)
   }
 
-  start = all_choices(side)
+  start = opening(side, given)
   all_evidence = singles(printed) + pairs(printed)
   var left = copy start
   if take_step(edit left, all_evidence) is some(at) {

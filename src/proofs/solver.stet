@@ -340,13 +340,9 @@ proof fn missing_are_ruled_out(
 
 proof fn ruled_out_by_numbers(side: Side, evidence: Evidence, start: Choices, ruled_out: [Arrow]) {
   require reasoning.is_border(side, start)
-  require every answer: List<Arrow> {
-    if clues.fills_border(side, answer) { allows(start, answer) }
-  }
-
   require every arrow in ruled_out { evidence.rules_out(start, arrow) }
   claim every answer: List<Arrow> {
-    if fits(side, evidence.numbers(), answer) {
+    if fits(side, evidence.numbers(), answer) and allows(start, answer) {
       every arrow in ruled_out { not answer.has(arrow) }
     }
   }
