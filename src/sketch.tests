@@ -2,6 +2,7 @@
 import random
 import ./board { Arrow, Direction, Point, Side }
 import ./clues { Clue }
+import ./place { Place }
 import ./solver
 
 // Reads rows such as "2.0/.../1.4", where a dot is an empty square.
@@ -28,6 +29,15 @@ pub fn arrows(side: Side, text: Str) -> List<Arrow> {
   }
 
   found
+}
+
+pub fn box(name: Str) -> Place { Place.read(name) else panic("not a box") }
+
+// Returns every box, in the order of `board.boxes`.
+pub fn boxes(side: Side) -> List<Place> {
+  ["top", "bottom", "left", "right"].flat_map(
+    edge => List.filled_by(side, at => box("{edge}{at + 1}"))
+  )
 }
 
 // Returns some of the numbers of random arrows. Half of the time, one of them is off by one.
