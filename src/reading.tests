@@ -34,6 +34,14 @@ pub fn highlighted(page: Str) -> List<Point> {
     .map(disc => point_at(between(disc, "cx='", "'"), between(disc, "cy='", "'")))
 }
 
+// Returns the boxes whose outline is at least twice as wide as the usual one.
+pub fn heavy_boxes(page: Str) -> List<Point> {
+  usual = attribute(between(page, "<g id='boxes'", ">"), "stroke-width")
+  group(page, "boxes")
+    .filter(box => box.contains("stroke-width") and attribute(box, "stroke-width") >= 2.0 * usual)
+    .map(position)
+}
+
 pub fn translation(element: Str) -> (Int, Int) {
   offsets = between(element, "translate(", ")").words().map(number)
   (offsets[0], offsets[1])

@@ -21,23 +21,24 @@ const arrow_ink = "#17508f"
 const highlight_fill = "#ffe27a"
 const highlight_ink = "#b5381f"
 
-const instructions: List<Text> = [
-  "Draw one arrow in every border box, aimed straight or diagonally into the grid.",
-  "Each number tells how many arrows point through its square.",
-  "Every arrow points through at least one square.",
-]
+// The page has no room for a fourth line.
+fn instructions(puzzle: Puzzle) -> List<Text> {
+  ending = if puzzle.given is none { "" } else { " One arrow has been drawn for you." }
+  [
+    "Draw one arrow in every border box, aimed straight or diagonally into the grid.",
+    "Each number tells how many arrows point through its square.",
+    "Every arrow points through at least one square.{ending}",
+  ]
+}
 
 pub fn puzzle_page(puzzle: Puzzle) -> Text {
-  page(
-    "Arrows Around the Edge",
-    puzzle,
-    [boxes(puzzle), grid(puzzle), numbers(puzzle)],
-    instructions,
-  )
+  var layers: List<Html> = [boxes(puzzle), grid(puzzle), numbers(puzzle)]
+  if puzzle.given_arrow() is some(arrow) { layers.push(arrows([arrow])) }
+  page("Arrows Around the Edge", puzzle, layers, instructions(puzzle))
 }
 
 pub fn key_page(puzzle: Puzzle) -> Text {
-  first = solver.first_deduction(puzzle.side, puzzle.printed)
+  first = solver.first_deduction(puzzle.side, puzzle.printed, puzzle.given_arrow())
     else panic("the solver finished this puzzle, so it made a first deduction")
   layers = [
     boxes(puzzle),
@@ -55,7 +56,8 @@ pub fn key_page(puzzle: Puzzle) -> Text {
   )
 }
 
-// With the border still empty, a single number only helps if it's zero or as high as it can be.
+// At the start, a single number only helps if it's as low or as high as it can be. The lowest is 0,
+// or 1 on a given arrow's line, and the highest is never below 3.
 fn explain(evidence: Evidence) -> List<Text> {
   proved require if evidence is :pair(first, second) {
     board.are_in_line(first.square, second.square)
@@ -63,6 +65,9 @@ fn explain(evidence: Evidence) -> List<Text> {
 
   match evidence {
     :one(clue) if clue.count == 0 => ["Start with the circled 0. No arrow may point through it."]
+    :one(clue) if clue.count == 1 => [
+      "Start with the circled 1. The given arrow points through it, so no other may.",
+    ]
     :one(clue) => [
       "Start with the circled {clue.count}. Only {clue.count} boxes can point at it, so they all must.",
     ]
@@ -111,13 +116,18 @@ fn center(point: Point) -> (Int, Int) {
 }
 
 fn boxes(puzzle: Puzzle) -> Html {
-  shapes = board.boxes(puzzle.side).map(box_shape)
+  given = puzzle.given_arrow()?.box
+  shapes = board.boxes(puzzle.side).map(box => box_shape(box, is_given: given == box))
   "<g id='boxes' fill='{box_fill}' stroke='{rule}' stroke-width='2'>\n{shapes}</g>\n"
 }
 
-fn box_shape(box: Point) -> Html {
+fn box_shape(box: Point, is_given: Bool = false) -> Html {
   (x, y) = center(box)
-  "<rect x='{x - 42}' y='{y - 42}' width='84' height='84' rx='12'/>\n"
+  if is_given {
+    "<rect x='{x - 42}' y='{y - 42}' width='84' height='84' rx='12' stroke='{ink}' stroke-width='7'/>\n"
+  } else {
+    "<rect x='{x - 42}' y='{y - 42}' width='84' height='84' rx='12'/>\n"
+  }
 }
 
 fn grid(puzzle: Puzzle) -> Html {

@@ -194,3 +194,68 @@ test "the key explains each kind of first deduction" {
   expect reading.caption(key_page(maker.make(6, :easy, 1)))
     == "Start with the circled 0. No arrow may point through it. That rules out each direction marked ×."
 }
+
+test "a given arrow is the only one on the page, and is the key's, in a heavy box on both" (
+  side: SmallSide,
+  grade: Grade,
+  seed: u64,
+  choice: u8,
+) {
+  at = choice % (4 * side)
+  plain = maker.make(side, grade, seed)
+  puzzle = plain.with_given(sketch.boxes(side)[at]) else return
+  (drawn, key) = (puzzle_page(puzzle), key_page(puzzle))
+  expect reading.arrows(key) == reading.arrows(key_page(plain))
+  expect reading.arrows(drawn) == [reading.arrows(key)[at]]
+  expect reading.board_layers(drawn) == ["boxes", "grid", "numbers", "arrows"]
+  for shown in [drawn, key] {
+    expect reading.heavy_boxes(shown) == [board.boxes(side)[at]]
+    expect reading.group(shown, "boxes").map(reading.position) == board.boxes(side)
+    expect reading.numbers(shown) == plain.printed
+  }
+
+  expect reading.caption(drawn)
+    == reading.caption(puzzle_page(plain)) + " One arrow has been drawn for you."
+  for shown in [puzzle_page(plain), key_page(plain)] {
+    expect reading.heavy_boxes(shown).is_empty()
+  }
+}
+
+type TinySide = Int where 2 <= it <= 5  // The model tries every pair again at each step.
+
+test "the key's first deduction starts from the given arrow, and its words are true" (
+  side: TinySide,
+  grade: Grade,
+  seed: u64,
+  choice: u8,
+) {
+  set_time_limit(120s)
+  at = choice % (4 * side)
+  puzzle = maker.make(side, grade, seed).with_given(sketch.boxes(side)[at]) else return
+  key = key_page(puzzle)
+  circled = model.steps(side, puzzle.printed, puzzle.answer[at])[0]
+  expect reading.highlighted(key) == circled.map(clue => clue.square)
+
+  given = reading.arrows(key)[at]
+  expect not reading.crosses(key).is_empty()
+  expect reading.crosses(key).all(cross => cross.box != given.box)
+  if circled is [clue] and clue.count > 0 {
+    if clue.count == 1 and model.passes(model.walk(side, given.box, given.step), clue) {
+      expect reading.caption(key).contains("The given arrow points through it")
+    } else {
+      reaching = model.boxes_that_reach(side, clue, puzzle.answer[at])
+      expect reading.caption(key).contains("Only {reaching} boxes can")
+    }
+  }
+}
+
+test "the key doesn't open with a step that the given arrow has already taken" {
+  plain = maker.make(6, :hard, 11)
+  left3 = (2, -1)
+  expect reading.crosses(key_page(plain)).all(cross => cross.box == left3)
+
+  key = key_page(plain.with_given(sketch.box("left3")) else panic("refused"))
+  expect reading.crosses(key).any(cross => cross.box != left3)
+  expect reading.caption(key)
+    == "Start with the circled 1. The given arrow points through it, so no other may. That rules out each direction marked ×."
+}
