@@ -5,6 +5,7 @@ import io
 import ./board { Side }
 import ./checker
 import ./maker { Grade, Puzzle }
+import ./place { Place }
 import ./report
 import ./svg
 import ./typed { Name }
@@ -16,11 +17,15 @@ data Options {
   grade: Grade?,   // a hard grid can't be solved one number at a time
   seed: u64?,      // the puzzle's number, to make it again (random if left out)
   out: cli.File?,  // where to save (the current folder if left out)
+  given: Place?,   // draw this box's arrow as an example, such as top3 or left1
   text: Bool,      // print the puzzle as text instead of saving it
   check: Bool,     // check a grid from standard input instead of making one
   name: Name?,     // with --check, save an easy or hard grid's pages under this name
 }
-  where not (check and (size is not none or grade is not none or seed is not none or text)),
+  where given is none or not (text or check), "--given can't be used with --text or --check",
+    if given is some(box) { box.is_on(size else default_side) } else { true },
+    "--given has a number that's above the size",
+    not (check and (size is not none or grade is not none or seed is not none or text)),
     "--check can't be used with --size, --grade, --seed or --text",
     check or name is none, "--name needs --check"
 
@@ -29,11 +34,16 @@ Options is cli.Cli {
   grade as "--grade",
   seed as "--seed N",
   out as "-o --out FOLDER",
+  given as "--given BOX",
   name as "--name NAME"
 }
 
+const default_side = 6
+
 // A random seed is printed on the page, so it's kept short enough to type.
 const random_seeds = 1_000_000_000
+
+fn random_seed() -> u64 { u64(Random.below(random_seeds)) }
 
 // So a page is only ever saved for a Puzzle, which has exactly one answer.
 claim never uses files except [make_folder, save]
@@ -45,30 +55,60 @@ fn make_folder(options: Options) -> Path {
 }
 
 fn save(folder: Path, puzzle: Puzzle) {
-  stem = match puzzle.origin {
+  var stem: Text = match puzzle.origin {
     :seed(seed) => "arrows-{puzzle.side}-{puzzle.grade.name}-{seed}"
     :name(name) => "arrows-{name}"
   }
 
+  if puzzle.given is some(box) { stem.add("-{box}") }
+
   // The key goes first, so that a run that's cut short never leaves a puzzle without its key.
   io.save("{folder}/{stem}-key.svg", svg.key_page(puzzle))
   io.save("{folder}/{stem}.svg", svg.puzzle_page(puzzle))
+  if puzzle.given is some(box) and puzzle.given_arrow() is some(arrow) {
+    Console.print("{box}: {report.compass(arrow.direction)}")
+  }
+
   Console.print("{stem}.svg\n{stem}-key.svg")
+}
+
+// Returns none if the box would make the chosen seed's hard puzzle easy. A random seed is drawn
+// again.
+fn make_puzzle(side: Side, grade: Grade, seed: u64?, given: Place?) -> Puzzle? {
+  proved require if given is some(box) { box.is_on(side) }
+  claim if result is some(puzzle) {
+    puzzle.given == given
+  } else {
+    given is not none and seed is not none and grade is :hard
+  }
+
+  loop {
+    plain = maker.make(side, grade, seed else random_seed())
+    box = given else return plain
+    helped = plain.with_given(box)
+    if helped is not none or seed is not none { return helped }
+  }
 }
 
 fn run_maker(options: Options) -> u8 {
   claim if options.text { make_folder never called and save never called }
+  claim before save(_, puzzle) { puzzle.given == options.given }
+  claim if succeeds and result != 0 { save never called }
 
-  side = options.size else 6
+  side = options.size else default_side
   grade = options.grade else :hard
-  seed = options.seed else u64(Random.below(random_seeds))
   if options.text {
+    seed = options.seed else random_seed()
     rows = typed.rows(side, maker.make(side, grade, seed).printed)
     Console.print("# {side} {grade.name} {seed}\n{rows.join("\n")}")
   } else {
     // A large puzzle is slow to make, so a wrong folder is reported first.
     folder = make_folder(options)
-    save(folder, maker.make(side, grade, seed))
+    puzzle = make_puzzle(side, grade, options.seed, options.given) else return io.report(
+      2,
+      "arrows: --given would make this hard puzzle easy, so try another box",
+    )
+    save(folder, puzzle)
   }
 
   0

@@ -307,3 +307,112 @@ test "a typed grid that can't be saved is still reported, and exits with 1" with
     }
   })
 }
+
+test "--given prints the box's direction, and saves its pages beside the plain ones"
+    with scenarios {
+  with_tool(() => {
+    expect run_command("--seed 2").exit_code == 0
+    expect run_command("--seed 2 --given top3") == CommandResult {
+      stdout: "top3: SE\narrows-6-hard-2-top3.svg\narrows-6-hard-2-top3-key.svg\n",
+    }
+
+    plain = maker.make(6, :hard, 2)
+    puzzle = plain.with_given(sketch.box("top3")) else panic("refused")
+    expect read_file("arrows-6-hard-2-top3.svg") == svg.puzzle_page(puzzle)
+    expect read_file("arrows-6-hard-2-top3-key.svg") == svg.key_page(puzzle)
+    expect read_file("arrows-6-hard-2.svg") == svg.puzzle_page(plain)
+    expect read_file("arrows-6-hard-2-key.svg") == svg.key_page(plain)
+  })
+}
+
+test "--given takes a box on any edge, with any size, grade and folder" with scenarios {
+  with_tool(() => {
+    expect run_command("--size 6 --grade easy --seed 42 --given left3 --out pages")
+      == CommandResult {
+        stdout: "left3: NE\narrows-6-easy-42-left3.svg\narrows-6-easy-42-left3-key.svg\n",
+      }
+
+    page = read_file("pages/arrows-6-easy-42-left3.svg") else panic("no page")
+    expect reading.arrows(page) == [model.Aim { box: (2, -1), step: (-1, 1) }]
+
+    expect run_command("--given bottom2 --size 4 --grade easy --seed 7") == CommandResult {
+      stdout: "bottom2: N\narrows-4-easy-7-bottom2.svg\narrows-4-easy-7-bottom2-key.svg\n",
+    }
+
+    expect run_command("--size 10 --grade hard --seed 5 --given right10") == CommandResult {
+      stdout: "right10: NW\narrows-10-hard-5-right10.svg\narrows-10-hard-5-right10-key.svg\n",
+    }
+  })
+}
+
+test "--given counts boxes as the answers of --check do" with scenarios {
+  with_tool(() => {
+    for line in run_command("--check", input: hard_6_2).stdout.lines()[1..5] {
+      (edge, some(directions)) = line.cut(':') else panic("not an edge")
+      for at, direction in directions.words().list() {
+        box = "{edge}{at + 1}"
+        expect run_command("--seed 2 --given {box}").stdout.starts_with("{box}: {direction}\n")
+      }
+    }
+  })
+}
+
+test "a box that isn't on the border exits with 2" with scenarios {
+  with_tool(() => {
+    for options in ["--seed 2 --given top7", "--size 4 --given right5"] {
+      expect run_command(options)
+        == refusal("--given has a number that's above the size (see --help)")
+    }
+
+    for box in ["left0", "middle1", "top03", "top31", ""] {
+      expect run_command("--seed 2 --given={box}") == refusal(
+        "--given must be top, bottom, left or right and then a number from 1 to the size (see --help)"
+      )
+    }
+  })
+}
+
+test "--given can't go with --text or --check" with scenarios {
+  with_tool(() => {
+    for options in [
+      "--seed 2 --given top3 --text",
+      "--check --name may --given top1",
+      "--check --seed 2 --given top7",
+    ] {
+      expect run_command(options, input: edited_grid)
+        == refusal("--given can't be used with --text or --check (see --help)")
+    }
+
+    expect read_file("arrows-may.svg") is none and read_file("arrows-may-key.svg") is none
+  })
+}
+
+test "a box that would make a hard puzzle easy exits with 2, and saves nothing" with scenarios {
+  with_tool(() => {
+    expect run_command("--seed 3 --given top3")
+      == refusal("--given would make this hard puzzle easy, so try another box")
+    expect read_file(each("arrows-6-hard-3-top3.svg", "arrows-6-hard-3-top3-key.svg")) is none
+  })
+}
+
+// More than a quarter of these puzzles would be refused if their seeds had been chosen.
+test "without a seed, --given finds a hard puzzle that can take the box" with scenarios {
+  with_tool(() => {
+    for box in sketch.boxes(2) {
+      for _ in 0..5 {
+        result = run_command("--size 2 --given {box}")
+        expect result.exit_code == 0
+        seed = reading.between(result.stdout, "arrows-2-hard-", "-")
+        expect run_command("--size 2 --given {box} --seed {seed}") == result
+      }
+    }
+  })
+}
+
+test "no direction is printed for pages that can't be saved" with scenarios {
+  with_tool(() => {
+    write_file("arrows-6-hard-2-top3.svg/inside", "")
+    result = run_command("--seed 2 --given top3")
+    expect result.exit_code == 1 and result.stdout == ""
+  })
+}

@@ -3,7 +3,7 @@ import ./board { Arrow, Direction, Side }
 import ./checker { Verdict }
 import ./clues { Clue }
 
-table compass(direction: Direction) -> Str {
+pub table compass(direction: Direction) -> Str {
   :north      => "N"
   :north_east => "NE"
   :east       => "E"
