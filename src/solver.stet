@@ -97,7 +97,13 @@ pub fn opening(side: Side, given: Arrow?) -> Choices {
   }
 
   drawn = given else return all_choices(side)
-  all_choices(side).map(open => open.filter(arrow => arrow.box != drawn.box or arrow == drawn))
+  var choices = all_choices(side)
+  at = board.boxes(side).find(drawn.box) else panic("the given arrow is in a box")
+  choices[at] = [drawn]
+  spec other = if at == 0 { 1 } else { 0 }
+  prove choices[other] == board.arrows_from(side, board.box_at(side, other))
+  prove choices[other][1] != choices[other][0]
+  choices
 }
 
 pub spec fn can_be_drawn(side: Side, arrow: Arrow) -> Bool {
@@ -371,7 +377,16 @@ pub fn is_easy_with(side: Side, printed: [Clue], given: Arrow) -> Bool {
   }
 
   var choices = opening(side, given)
+  spec start = choices
   exhaust(edit choices, singles(printed))
+  prove every answer: List<Arrow> {
+    if fits(side, printed, answer) and answer.has(given) { allows(choices, answer) }
+  }
+
+  prove reasoning.keeps_to(choices, given)
+  prove if has_no_empty_box(choices) { reasoning.is_border(side, choices) }
+  prove if has_no_empty_box(choices) { is_stuck(choices, printed, :one_at_a_time) }
+  prove if has_no_empty_box(choices) and not is_settled(choices) { reasoning.is_undecided(choices) }
   is_settled(choices)
 }
 
