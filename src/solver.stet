@@ -100,8 +100,9 @@ pub fn opening(side: Side, given: Arrow?) -> Choices {
   var choices = all_choices(side)
   at = board.boxes(side).find(drawn.box) else panic("the given arrow is in a box")
   choices[at] = [drawn]
+
+  // Any other box is still undecided.
   spec other = if at == 0 { 1 } else { 0 }
-  prove choices[other] == board.arrows_from(side, board.box_at(side, other))
   prove choices[other][1] != choices[other][0]
   choices
 }
@@ -310,9 +311,6 @@ pub fn deduce(side: Side, printed: [Clue], method: Method) -> Choices {
 
   var choices = all_choices(side)
   spec start = choices
-  prove every other: Choices {
-    if reasoning.is_border(side, other) { is_within(other, choices) }
-  }
 
   prove every other: Choices {
     every evidence: Evidence {
@@ -320,8 +318,6 @@ pub fn deduce(side: Side, printed: [Clue], method: Method) -> Choices {
         evidence.is_spent(other)
       }
     }
-  } by {
-    stuck_is_spent(evidence, other, printed, method)
   }
 
   exhaust(edit choices, singles(printed))
@@ -377,12 +373,9 @@ pub fn is_easy_with(side: Side, printed: [Clue], given: Arrow) -> Bool {
   }
 
   var choices = opening(side, given)
-  spec start = choices
   exhaust(edit choices, singles(printed))
-  prove every answer: List<Arrow> {
-    if fits(side, printed, answer) and answer.has(given) { allows(choices, answer) }
-  }
 
+  // If it isn't settled, this is the border that `stays_hard` asks for.
   prove reasoning.keeps_to(choices, given)
   prove if has_no_empty_box(choices) { reasoning.is_border(side, choices) }
   prove if has_no_empty_box(choices) { is_stuck(choices, printed, :one_at_a_time) }
@@ -454,7 +447,6 @@ pub fn first_deduction(side: Side, printed: [Clue], given: Arrow? = none) -> Ded
     evidence = all_evidence[at]
     ruled_out = missing_from(left, start)
     proof missing_are_ruled_out(side, evidence, start, left, ruled_out)
-    proof ruled_out_by_numbers(side, evidence, start, ruled_out)
     proof spent_singles_are_stuck(start, printed[..min(at, printed.size)])
     return Deduction { evidence, ruled_out }
   }

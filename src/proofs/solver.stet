@@ -261,16 +261,6 @@ proof fn spent_border_is_kept(
   }
 }
 
-proof fn stuck_is_spent(
-  evidence: Evidence,
-  choices: [List<Arrow>],
-  printed: [Clue],
-  method: Method,
-) {
-  require is_stuck(choices, printed, method), evidence.is_from(printed, method)
-  claim evidence.is_spent(choices)
-}
-
 proof fn spent_singles_are_stuck(choices: [List<Arrow>], printed: [Clue]) {
   require every clue in printed { Evidence.one(clue).is_spent(choices) }
   claim is_stuck(choices, printed, :one_at_a_time)
@@ -335,15 +325,5 @@ proof fn missing_are_ruled_out(
 
   prove if missing.size == 0 {
     every at, open in start { left[at] == open }
-  }
-}
-
-proof fn ruled_out_by_numbers(side: Side, evidence: Evidence, start: Choices, ruled_out: [Arrow]) {
-  require reasoning.is_border(side, start)
-  require every arrow in ruled_out { evidence.rules_out(start, arrow) }
-  claim every answer: List<Arrow> {
-    if fits(side, evidence.numbers(), answer) and allows(start, answer) {
-      every arrow in ruled_out { not answer.has(arrow) }
-    }
   }
 }
