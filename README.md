@@ -22,6 +22,7 @@ The last one saves `arrows-8-easy-42.svg` and `arrows-8-easy-42-key.svg`, and pr
 | `--grade easy` or `hard` | hard | An easy grid can be solved one number at a time. A hard one can't, and needs two numbers on the same row, column or diagonal to be compared. Neither needs a guess |
 | `--seed N` | random | The same size, grade and seed give the same puzzle. All three are printed on the page |
 | `-o`, `--out FOLDER` | `.` | Where to save. It's made if it's missing, and may be a link |
+| `--given BOX` | | Draw one box's arrow as an example, such as `top3`. It can't go with `--text` or `--check` |
 | `--text` | | Print the puzzle as text instead of saving it, under a line such as `# 6 hard 3` |
 | `--check` | | Check a grid from standard input. It can't go with `--size`, `--grade`, `--seed` or `--text` |
 | `--name NAME` | | With `--check`, also save an easy or hard grid's pages |
@@ -32,6 +33,21 @@ answers that two may still coincide by chance.
 It exits with 2 for a wrong option, and with 1 if it can't save. If it saves the pages but can't print
 their names, it exits with 101, or with 141 for a closed pipe. A hard grid of 12 takes about half a
 second, one of 20 a few seconds, and one of 30 up to two minutes.
+
+## Giving an arrow
+
+    tmp/main --seed 2 --given top3
+
+This prints `top3: SE`, and then saves the usual puzzle as `arrows-6-hard-2-top3.svg` and
+`arrows-6-hard-2-top3-key.svg`, with that arrow drawn in and a heavier outline on its box. A box is
+`top`, `bottom`, `left` or `right`, and then its place from 1 to the size, counted from left to right
+or from top to bottom. The key's first deduction starts from the given arrow, so it may differ from the
+plain key's.
+
+**Some boxes of a hard puzzle can't be given,** because one number at a time would then finish it, and it
+would no longer be hard. That's about 1 box in 20 at size 6, and more in smaller grids. Such a box is
+refused with exit code 2, so choose another box or seed. Without `--seed`, the program draws seeds until
+one can take the box.
 
 ## Checking a grid
 
@@ -85,6 +101,13 @@ The maker gets there by checking each grid with its solver, on every run, and dr
 to. It's proved that those checks can't be skipped, and that the solver neither gives up early nor uses
 more than the grade allows. src/reasoning.stet says what "stuck" means, without the solver's code.
 
+**Proved,** for a puzzle with a given arrow:
+- Its numbers and its answer are those of the plain puzzle, and the given arrow is the answer's in the
+  box that was asked for. Reading the box's name and drawing the arrow are only tested.
+- One number at a time still can't finish a hard grid, starting from that arrow. The maker refuses a box
+  on the border only if it could, and then no page is saved.
+- What's said above of the first deduction holds, on a border that's empty but for that arrow.
+
 **Proved,** for the verdict on any grid, once it has been read:
 - `easy` and `hard` mean what they do above, and the answer is the only one that fits. The spare numbers
   are just those that the grade's way of solving can do without, in reading order.
@@ -113,19 +136,21 @@ It's also proved that the command never panics, whatever its options and its inp
 - On those grids, the pages show the numbers, arrows, circles and crosses that were made, and the
   caption names the circled numbers. The tests read them back from the SVG, and take each arrow's
   direction from its outline. On grids of 20, a script follows the arrows by their rotation.
+- On those grids, a given arrow is the only one on the puzzle's page and matches the key's, only its box
+  is heavier, and the model agrees about which boxes are refused. A script gives one on a grid of 30.
 - The board fits its page, on grids of 2 to 9 and of 20.
-- A script draws one default puzzle and its key in Chromium. Every shape has to show in black and
-  white, every mark has to stay in its square or box, and the text has to fit the page. It's skipped if
-  there's no Chromium, and it only tries the fonts that the machine has.
+- A script draws two default puzzles and their keys in Chromium, one with a given arrow. Every shape has
+  to show in black and white, every mark has to stay in its square or box, and the text has to fit the
+  page. It's skipped if there's no Chromium, and it only tries the fonts that the machine has.
 - Easy and hard answers of size 6 are no more alike than chance makes them, with seeds that are equal,
   adjacent or far apart. For generated seeds, no hard puzzle starts from the easy one's random numbers.
 - A seed repeats its puzzle. A script holds the pages of a sample of easy and hard puzzles, of sizes 2
   to 30, to what they were byte for byte.
 - The command's options, files and exit codes. A script checks that the pages land where the folder's
   name leads, through links too.
-- The maker's search ends.
+- The maker's search ends, and so does the search for a seed that can take a given box.
 - On generated grids of 2 to 5, the model takes the same steps, and agrees about the verdict, the
-  comparisons and the spare numbers.
+  comparisons and the spare numbers. It also takes the same first step from a given arrow.
 - A grid of any size reads back as it was written, and a wrong line is named.
 - A typed grid's pages show all of its numbers. Those of a retyped puzzle of 5 differ from its own only
   in the name.
@@ -138,4 +163,4 @@ In src/, `board` has the geometry and `clues` says what fits. `solver` makes ded
 it to build a puzzle, `svg` draws the pages, and `main` is the command. `reasoning` defines what the
 numbers can show, and `proofs/solver` has the lemmas that tie the solver to that. `typed` reads and
 writes a grid as text, `checker` gives it a verdict, with `search` for trial and error, and `report`
-words that.
+words that. `place` reads a box's name.

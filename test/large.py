@@ -1,6 +1,6 @@
 #!/usr/bin/env python3
 # Makes a large key with the built program, reads it with a real XML parser, and follows its arrows.
-# It also checks that both boards fit their pages.
+# It also checks that both boards fit their pages, and gives the last box of the largest grid.
 import collections
 import math
 import os
@@ -52,3 +52,11 @@ for grade in ["easy", "hard"]:
     assert numbers(puzzle) and numbers(puzzle) == numbers(key)
     for square, count in numbers(puzzle).items():
         assert counts[square] == count, square
+
+command = [os.environ["PROGRAM"], "--size", "30", "--seed", "3", "--given", "right30"]
+line, *names = subprocess.check_output(command, text=True).splitlines()
+puzzle, key = map(xml.parse, names)
+[given] = group(puzzle, "arrows")
+assert given.attrib == group(key, "arrows")[-1].attrib
+x, y, degrees = map(int, re.findall(r"\d+", given.get("transform")))
+assert (cell(x), cell(y), line) == (30, 29, {270: "right30: W", 315: "right30: NW"}[degrees])

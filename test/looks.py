@@ -99,6 +99,14 @@ def check(browser, page):
     return set(layers.values())
 
 
+# The given box has to be darker than any other, and wider for its outline.
+def check_given(browser, page, at):
+    inks = measure(browser, page, list(page.find(".//*[@id='boxes']")))
+    given = inks.pop(at)
+    assert given.contrast >= max(ink.contrast for ink in inks) + LINE_CONTRAST, given
+    assert given.right - given.left >= max(ink.right - ink.left for ink in inks) + 2, given
+
+
 browser = shutil.which("chromium") or shutil.which("chromium-browser") or shutil.which("google-chrome")
 if not browser:
     pathlib.Path(os.environ["SKIP_FILE"]).write_text("there's no Chromium to draw the pages")
@@ -109,3 +117,12 @@ puzzle, key = (xml.parse(name).getroot() for name in subprocess.check_output(com
 assert "their diagonal" in "".join(key.itertext())
 assert check(browser, puzzle) == {"heading", "boxes", "grid", "numbers", "caption"}
 assert check(browser, key) == {"heading", "boxes", "grid", "caption", *LEAST_SPAN}
+
+command = [os.environ["PROGRAM"], "--size", str(SIDE), "--seed", "11", "--given", "left3"]
+names = subprocess.check_output(command, text=True).splitlines()[1:]
+puzzle, key = (xml.parse(name).getroot() for name in names)
+assert "The given arrow" in "".join(key.itertext())
+assert check(browser, puzzle) == {"heading", "boxes", "grid", "numbers", "arrows", "caption"}
+assert check(browser, key) == {"heading", "boxes", "grid", "caption", *LEAST_SPAN}
+for page in [puzzle, key]:
+    check_given(browser, page, 2 * SIDE + 2)
