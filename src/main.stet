@@ -77,7 +77,8 @@ fn save(folder: Path, puzzle: Puzzle) {
 fn make_puzzle(side: Side, grade: Grade, seed: u64?, given: Place?) -> Puzzle? {
   proved require if given is some(box) { box.is_on(side) }
   claim if result is some(puzzle) {
-    puzzle.given == given
+    (puzzle.side, puzzle.grade, puzzle.given) == (side, grade, given)
+      and if seed is some(chosen) { puzzle.origin == :seed(chosen) }
   } else {
     given is not none and seed is not none and grade is :hard
   }
