@@ -89,28 +89,31 @@ has a wrong character or length.
 - Every number is exactly the count of arrows through its square, including zeros. No square has two.
 - No other set of arrows fits those numbers.
 - One number at a time finishes an easy grid.
-- One number at a time can't finish a hard grid. It comes to a border with a box still undecided,
-  where each number, taken alone, can get its count with any arrow that's left. Comparing two numbers
-  on a line does finish it.
+- One number at a time gets stuck on a hard grid: a box is still undecided, and no number by itself
+  rules out any arrow that's left. Comparing two numbers on a line does finish it.
 - No number can be spared: without any one of them, the grade's way of solving gets stuck.
-- There's a first deduction, and it rules out at least one arrow and none of the answer's. What it
-  rules out is just what its one or two printed numbers show on an empty border. It comes from the
-  first number that shows anything alone, and from two on a line only if there's none.
+- There's a first deduction. It uses the first number, in reading order, that rules out an arrow by
+  itself. If no number does, it uses two on a line.
+- That deduction lists exactly the arrows that its numbers rule out before any is drawn. There's at
+  least one, and none is in the answer.
 
-The maker gets there by checking each grid with its solver, on every run, and drawing again if it has
-to. It's proved that those checks can't be skipped, and that the solver neither gives up early nor uses
-more than the grade allows. src/reasoning.stet says what "stuck" means, without the solver's code.
+On every run, the maker checks its grid with the solver, and starts again if it has to. It's proved
+that those checks can't be skipped, and that the solver neither gives up early nor uses more than the
+grade allows. src/reasoning.stet says what "stuck" means, without the solver's code.
 
 **Proved,** for a puzzle with a given arrow:
 - Its numbers and its answer are those of the plain puzzle, and the given arrow is the answer's in the
-  box that was asked for. Reading the box's name and drawing the arrow are only tested.
-- One number at a time still can't finish a hard grid, starting from that arrow. The maker refuses a box
-  on the border only if it could, and then no page is saved.
-- What's said above of the first deduction holds, on a border that's empty but for that arrow.
+  box that was asked for.
+- A hard grid stays hard: one number at a time gets stuck, even with that arrow drawn.
+- A box that would make a hard grid easy is refused, and no page is saved. That the command accepts
+  every other box is only tested.
+- The first deduction follows the same rules as above, with that arrow already drawn.
 
 **Proved,** for the verdict on any grid, once it has been read:
-- `easy` and `hard` mean what they do above, and the answer is the only one that fits. The spare numbers
-  are just those that the grade's way of solving can do without, in reading order.
+- With `easy`, one number at a time finishes the grid. With `hard`, that gets stuck and comparing
+  finishes it. Either way, the answer is the only one that fits.
+- The spare numbers are exactly those that could each go alone, with the grade's way of solving still
+  finishing the grid. They're in reading order.
 - With `needs guessing`, the answer is the only one that fits, and comparing gets stuck.
 - With `several answers`, the two differ, and both fit.
 - With `no answer`, no set of arrows fits.
@@ -122,11 +125,13 @@ more than the grade allows. src/reasoning.stet says what "stuck" means, without 
 It's also proved that the command never panics, whatever its options and its input are.
 
 **Where the proofs stop:**
-- They end at the puzzle, its first deduction and the verdict. They don't cover how a grid is read or
-  written as text, the report's words, or what's on the pages or in the files.
-- They don't say that the maker's search or the checker's ends, or that there's enough memory for it.
-- A comparison only asks whether the difference is too high or too low to reach. A cleverer solver
-  might spare more numbers, and so might erasing in another order.
+- They cover the puzzle, its first deduction and the verdict, but not what goes in or comes out:
+  reading the options, a box's name or a typed grid, printing text, and drawing or saving the pages.
+- They don't say that a saved puzzle and the key beside it belong together. If saving over an earlier
+  grid of the same name fails or is interrupted, the old puzzle can be left with the new key.
+- They don't say that making or checking a grid ever finishes, or that there's enough memory for it.
+- Comparing two numbers only asks whether their difference is too high or too low to reach. A cleverer
+  solver might spare more numbers, and so might erasing in another order.
 - They don't say which pair gives the first deduction, if several could, or cover `comparisons:`.
 - They take the eight directions from a table, which is only tested.
 
