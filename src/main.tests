@@ -416,3 +416,15 @@ test "no direction is printed for pages that can't be saved" with scenarios {
     expect result.exit_code == 1 and result.stdout == ""
   })
 }
+
+test "a byte-order mark is ignored at the start of the input, and wrong in a later row"
+    with scenarios {
+  with_tool(() => {
+    expect run_command(
+      "--check",
+      input: "\u{feff}# from a setter\r\n1.32\r\n43.4\r\n0.2.\r\n...2\r\n",
+    ) == CommandResult { stdout: edited_report }
+    expect run_command("--check", input: "\u{feff}1.32\n\u{feff}43.4\n0.2.\n...2\n")
+      == refusal("line 2 has a character that isn't a digit or a dot")
+  })
+}
