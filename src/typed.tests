@@ -34,6 +34,28 @@ test "any other byte in a row is a wrong character" {
   }
 }
 
+const order_mark = "\u{feff}"
+
+// Returns the grid's rows, or else the message that refuses it.
+fn reading_of(input: Str) -> Text {
+  grid = parse(input) catch e { return "{e}" }
+  rows(grid.side, grid.printed).join("\n")
+}
+
+test "a byte-order mark at the very start changes neither a grid nor a refusal" {
+  opening = each("", "# a comment\n", " # a comment\r\n", "\n", "\r\n", " ", "\t")
+  input = opening + each("", "1.\n09", "1 .\r\n0 9\r\n", "x.\n09", "1.\n0x", "1.\n0", "1.")
+  expect reading_of(order_mark + input) == reading_of(input)
+}
+
+test "a byte-order mark anywhere else in a row is a wrong character" {
+  input = each(" 1.\n09", "{order_mark}1.\n09")
+  first_row = input.size - 5
+  at = each(0..=5)
+  marked = concat([input[..first_row + at], order_mark, input[first_row + at..]])
+  expect parse(marked) fails :wrong_character(line) and line == if at < 3 { 1 } else { 2 }
+}
+
 test "the first wrong row is named, counting every line" {
   expect parse("# from a setter\n1.32\n\n43.\n0.2.\n...2\n") fails :wrong_length(4, 3, 4)
   expect parse("12\r\n\r\n123\r\n1x\r\n") fails :wrong_length(3, 3, 2)
