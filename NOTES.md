@@ -45,7 +45,8 @@
 - Any whole number outside 2 to 30, however long, is refused as a `--size` at once, with a message that
   gives that range. Nothing goes to standard output, and no file or folder is made.
 - In a typed grid, a line is a comment even if spaces or tabs come before its `#`, and a comment may be
-  in any encoding. A `#` later in a row is a wrong character, and so is a byte-order mark.
+  in any encoding. A `#` later in a row is a wrong character. So is a byte-order mark, apart from one
+  at the very start of the input.
 - A 9, or any other digit that's too high for its square, is still a grid. It has `no answer`.
 - A row with a wrong character or length is named even if the grid is also too large, or isn't square.
 - Standard input that can't be read exits with 2, like input that isn't a grid.

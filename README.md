@@ -55,7 +55,8 @@ one can take the box.
     tmp/main --check --name may --out tmp/may < tmp/grid.txt
 
 A grid has one line for each row, and a digit or a `.` for each square. It's square, of size 2 to 30.
-Spaces, tabs, carriage returns, blank lines and lines that begin with `#` are ignored.
+Spaces, tabs, carriage returns, blank lines and lines that begin with `#` are ignored. So is one
+byte-order mark at the very start.
 
 | The first line | Meaning | What follows | Exit code |
 |-|-|-|-|

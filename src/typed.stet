@@ -38,10 +38,14 @@ NotAGrid is Shown {
 
 const ignored = ascii_set(" \t\r")
 
+// Some editors begin a UTF-8 file with this, and don't show it.
+const order_mark = "\u{feff}"
+
 // Takes bytes, so that a setter's comments may be in any encoding.
 pub fn parse(input: [u8]) -> Grid {
+  unmarked = input.strip_prefix(order_mark) else input
   var found = List<List<u8>>()
-  for at, line in input.split('\n').list() {
+  for at, line in unmarked.split('\n').list() {
     invariant every earlier in found { earlier.size == found[0].size }
 
     row = line.filter(byte => not ignored.has(byte))

@@ -34,8 +34,6 @@ test "any other byte in a row is a wrong character" {
   }
 }
 
-const order_mark = "\u{feff}"
-
 // Returns the grid's rows, or else the message that refuses it.
 fn reading_of(input: Str) -> Text {
   grid = parse(input) catch e { return "{e}" }
@@ -61,7 +59,7 @@ test "the first wrong row is named, counting every line" {
   expect parse("12\r\n\r\n123\r\n1x\r\n") fails :wrong_length(3, 3, 2)
   expect parse("12\n1x\n123\n") fails :wrong_character(2)
   expect parse("12 # top\n12\n") fails :wrong_character(1)
-  expect parse("\u{feff}12\n12\n") fails :wrong_character(1)
+  expect parse("12\n\u{feff}12\n") fails :wrong_character(2)
 }
 
 test "a wrong row is named even if the grid is also too large" {
