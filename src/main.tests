@@ -1,5 +1,5 @@
 // These tests run the real main on a simulated machine.
-import server/scenarios { CommandResult, read_file, run_command, write_file }
+import server/scenarios { CommandResult, main_host, read_file, run_command, write_file }
 import ./reading
 import ./sketch
 import ./model
@@ -426,5 +426,34 @@ test "a byte-order mark is ignored at the start of the input, and wrong in a lat
     ) == CommandResult { stdout: edited_report }
     expect run_command("--check", input: "\u{feff}1.32\n\u{feff}43.4\n0.2.\n...2\n")
       == refusal("line 2 has a character that isn't a digit or a dot")
+  })
+}
+
+test "an option that takes a value can't be given twice" with scenarios {
+  scenarios.run(main, autostart: false, () => {
+    for (options, repeated) in [
+      ("--seed 2 --given top3 --given left1", "--given"),
+      ("--seed 2 --text --seed 2", "--seed"),
+      ("--seed 2 --seed=3 --out may", "--seed"),
+      ("--size 4 --size 4", "--size"),
+      ("--grade easy --grade hard", "--grade"),
+      ("--out may --out may", "--out"),
+      ("-o may --out june", "--out"),
+      ("--out may -ojune", "--out"),
+      ("--check --name may --name june", "--name"),
+    ] {
+      before = main_host().edit_disk(disk => (disk.files.keys(), disk.folders.keys()))
+      expect run_command(options, input: edited_grid)
+        == refusal("{repeated} was given twice (see --help)")
+      expect main_host().edit_disk(disk => (disk.files.keys(), disk.folders.keys())) == before
+    }
+  })
+}
+
+test "an option that takes no value may be repeated" with scenarios {
+  with_tool(() => {
+    expect run_command("--seed 2 --text --text") == CommandResult { stdout: hard_6_2 }
+    expect run_command("--check --check", input: edited_grid)
+      == CommandResult { stdout: edited_report }
   })
 }
