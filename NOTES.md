@@ -44,6 +44,8 @@
 - Two sizes of the same grade and seed may have slightly similar top rows.
 - Any whole number outside 2 to 30, however long, is refused as a `--size` at once, with a message that
   gives that range. Nothing goes to standard output, and no file or folder is made.
+- A repeated option is refused before anything is made or printed. `--text` and `--check` take no
+  value, so they may be repeated.
 - In a typed grid, a line is a comment even if spaces or tabs come before its `#`, and a comment may be
   in any encoding. A `#` later in a row is a wrong character. So is a byte-order mark, apart from one
   at the very start of the input.

@@ -30,9 +30,10 @@ The last one saves `arrows-8-easy-42.svg` and `arrows-8-easy-42-key.svg`, and pr
 An easy and a hard puzzle have unrelated answers, whatever their seeds. The smallest grids have so few
 answers that two may still coincide by chance.
 
-It exits with 2 for a wrong option, and with 1 if it can't save. If it saves the pages but can't print
-their names, it exits with 101, or with 141 for a closed pipe. A hard grid of 12 takes about half a
-second, one of 20 a few seconds, and one of 30 up to two minutes.
+It exits with 2 for a wrong option, or for one that takes a value and is given twice, and with 1 if it
+can't save. If it saves the pages but can't print their names, it exits with 101, or with 141 for a
+closed pipe. A hard grid of 12 takes about half a second, one of 20 a few seconds, and one of 30 up to
+two minutes.
 
 ## Giving an arrow
 

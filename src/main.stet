@@ -142,7 +142,10 @@ fn with_size_range(take error: cli.Error) -> cli.Error {
 }
 
 fn main() -> u8 {
-  options = cli.read<Options>("arrows") catch e { return cli.report(with_size_range(e)) }
+  options = cli.read<Options>("arrows", reject_repeats: true) catch e {
+    return cli.report(with_size_range(e))
+  }
+
   (if options.check { run_checker(options) } else { run_maker(options) }) catch e {
     io.report(1, "arrows: {e}")
   }
