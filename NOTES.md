@@ -1,10 +1,7 @@
 # Notes
 
 ## Open questions
-- Is refusing right when a given arrow would make a hard puzzle easy? It happens for about 1 box in 20
-  at size 6, such as `--seed 3 --given top3`. The ticket keeps the numbers and the name, and rule 4
-  forbids calling that page hard, so we refuse the box. The other way is to let the grade ignore the
-  given arrow, which would change rule 4.
+None.
 
 ## Rules that must always hold
 1. Every border box takes one arrow, and every arrow points through at least one square.
