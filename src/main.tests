@@ -457,3 +457,29 @@ test "an option that takes no value may be repeated" with scenarios {
       == CommandResult { stdout: edited_report }
   })
 }
+
+const save_may = "--check --name may"
+
+test "a folder in the puzzle's place is named, and the key is left as it was" with scenarios {
+  with_tool(() => {
+    write_file("arrows-may.svg/note.txt", "a folder is in the page's place\n")
+    write_file("arrows-may-key.svg", "an earlier key\n")
+    result = run_command(save_may, input: edited_grid)
+    expect result.exit_code == 1 and result.stdout == edited_report
+    expect result.stderr.contains("arrows-may.svg")
+    expect read_file("arrows-may-key.svg") == "an earlier key\n"
+  })
+}
+
+test "using a name again replaces both pages" with scenarios {
+  with_tool(() => {
+    write_file("pages/arrows-may.svg", "an earlier puzzle\n")
+    write_file("pages/arrows-may-key.svg", "an earlier key\n")
+    expect run_command("{save_may} --out pages", input: edited_grid)
+      == CommandResult { stdout: edited_report + "arrows-may.svg\narrows-may-key.svg\n" }
+    expect run_command(save_may, input: edited_grid).exit_code == 0
+    for name in ["arrows-may.svg", "arrows-may-key.svg"] {
+      expect read_file(name) is some(page) and read_file("pages/{name}") == page
+    }
+  })
+}
