@@ -1,5 +1,8 @@
 // These tests run the real main on a simulated machine.
-import server/scenarios { CommandResult, main_host, read_file, run_command, write_file }
+import tasks
+import server/scenarios {
+  CommandResult, check_concurrent, main_host, read_file, run_command, write_file,
+}
 import ./reading
 import ./sketch
 import ./model
@@ -481,5 +484,73 @@ test "using a name again replaces both pages" with scenarios {
     for name in ["arrows-may.svg", "arrows-may-key.svg"] {
       expect read_file(name) is some(page) and read_file("pages/{name}") == page
     }
+  })
+}
+
+// The puzzle's page and then its key, each if it's there.
+type Pair = (Text?, Text?)
+
+fn may_pages(folder: Str = ".") -> Pair {
+  (read_file("{folder}/arrows-may.svg"), read_file("{folder}/arrows-may-key.svg"))
+}
+
+// Returns a grid for each seed, with the pages that it gets in a folder of its own.
+fn sample_grids(count: Size) -> List<(Text, Pair)> {
+  List.filled_by(count, seed => {
+    grid = run_command("--size 3 --grade easy --seed {seed} --text").stdout
+    expect run_command("{save_may} --out sample{seed}", input: grid).exit_code == 0
+    (grid, may_pages("sample{seed}"))
+  })
+}
+
+fn expect_own_key(samples: [(Text, Pair)]) {
+  found = may_pages()
+  expect found.0 is none or samples.any(((_, pages)) => pages == found)
+}
+
+fn expect_next_save_works(grid: Str, pages: Pair) {
+  expect run_command(save_may, input: grid).exit_code == 0
+  expect may_pages() == pages
+}
+
+test "however a save fails or is killed, a puzzle that's left has its own key" with scenarios {
+  with_tool(() => {
+    samples = sample_grids(3)
+    if each(true, false) { expect_next_save_works(samples[0].0, samples[0].1) }
+    result = simulate(() => run_command(save_may, input: samples[1].0))
+    expect_own_key(samples)
+    if result.exit_code == 0 { expect may_pages() == samples[1].1 }
+    expect_next_save_works(samples[2].0, samples[2].1)
+  })
+}
+
+test "two saves under one name end as if one came after the other" with scenarios {
+  with_tool(() => {
+    samples = sample_grids(3)
+    if each(true, false) { expect_next_save_works(samples[0].0, samples[0].1) }
+    check_concurrent(save_may, save_may, first_input: samples[1].0, second_input: samples[2].0)
+  })
+}
+
+test "three saves at once all succeed, and leave one grid's pages" with scenarios {
+  with_tool(() => {
+    samples = sample_grids(3)
+    results = simulate(only: [], () => {
+      tasks.map_index(3, at => run_command(save_may, input: samples[at].0))
+    })
+
+    expect results.all(result => result.exit_code == 0) and may_pages().0 is not none
+    expect_own_key(samples)
+  })
+}
+
+test "if saves meet and also fail or are killed, a puzzle that's left has its own key"
+    with scenarios {
+  with_tool(() => {
+    samples = sample_grids(3)
+    expect_next_save_works(samples[0].0, samples[0].1)
+    _ = simulate(() => tasks.map_index(2, at => run_command(save_may, input: samples[at + 1].0)))
+    expect_own_key(samples)
+    expect_next_save_works(samples[0].0, samples[0].1)
   })
 }
