@@ -25,6 +25,8 @@ None.
 13. A given arrow is the only one on the puzzle page, and is the one that the key shows in that box.
 14. Giving an arrow changes neither the numbers nor the answer. Without `--given`, no page or report
     shows any sign of it.
+15. A saved puzzle page always has its own key beside it, however a save fails, is killed or meets
+    another. A key alone may be left, and the next save needs no clearing up.
 
 ## Other rules
 - Easy and hard are the only grades.
@@ -49,7 +51,10 @@ None.
 - A 9, or any other digit that's too high for its square, is still a grid. It has `no answer`.
 - A row with a wrong character or length is named even if the grid is also too large, or isn't square.
 - Standard input that can't be read exits with 2, like input that isn't a grid.
-- Saving replaces files of the same name. The key is saved first, so no puzzle is left without one.
+- A page that's read-only, or a pipe in its place, is refused as a link is. If both pages are blocked,
+  just one is named. A page that's replaced keeps its permissions.
+- Saves under one name wait for each other, and the last one's pages stay. On a disk that has no locks,
+  a save exits with 1.
 - If a typed grid's pages can't be saved, its report is still printed, without the files' names.
 - A box whose arrow would make a hard puzzle easy can't be given. That's only known once the puzzle is
   made, so the `--out` folder has been made by then. Without `--seed`, another seed is drawn instead.

@@ -35,6 +35,15 @@ can't save. If it saves the pages but can't print their names, it exits with 101
 closed pipe. A hard grid of 12 takes about half a second, one of 20 a few seconds, and one of 30 up to
 two minutes.
 
+## Saving over earlier pages
+
+Using a name or a seed again replaces both pages, with no warning. That's how to correct a grid.
+
+A puzzle's page always has its own key beside it. With a link or a folder in either page's place, the
+program exits with 1, names that page, and leaves both as they were. If a save fails in another way or
+is killed, it may leave a key with no puzzle, and a killed one may also leave hidden files such as
+`.arrows-may.lock`. Just save again, which clears them away.
+
 ## Giving an arrow
 
     tmp/main --seed 2 --given top3
@@ -129,8 +138,6 @@ It's also proved that the command never panics, whatever its options and its inp
 **Where the proofs stop:**
 - They cover the puzzle, its first deduction and the verdict, but not what goes in or comes out:
   reading the options, a box's name or a typed grid, printing text, and drawing or saving the pages.
-- They don't say that a saved puzzle and the key beside it belong together. If saving over an earlier
-  grid of the same name fails or is interrupted, the old puzzle can be left with the new key.
 - They don't say that making or checking a grid ever finishes, or that there's enough memory for it.
 - Comparing two numbers only asks whether their difference is too high or too low to reach. A cleverer
   solver might spare more numbers, and so might erasing in another order.
@@ -155,6 +162,8 @@ It's also proved that the command never panics, whatever its options and its inp
   to 30, to what they were byte for byte.
 - The command's options, files and exit codes. A script checks that the pages land where the folder's
   name leads, through links too.
+- A saved puzzle has its own key. A simulation tries kills, power cuts, a failing disk and up to three
+  saves at once. A script blocks, kills and races the built program.
 - The maker's search ends, and so does the search for a seed that can take a given box.
 - On generated grids of 2 to 5, the model takes the same steps, and agrees about the verdict, the
   comparisons and the spare numbers. It also takes the same first step from a given arrow.
@@ -170,4 +179,4 @@ In src/, `board` has the geometry and `clues` says what fits. `solver` makes ded
 it to build a puzzle, `svg` draws the pages, and `main` is the command. `reasoning` defines what the
 numbers can show, and `proofs/solver` has the lemmas that tie the solver to that. `typed` reads and
 writes a grid as text, `checker` gives it a verdict, with `search` for trial and error, and `report`
-words that. `place` reads a box's name.
+words that. `place` reads a box's name, and `saving` puts the two pages on the disk together.

@@ -7,6 +7,7 @@ import ./checker
 import ./maker { Grade, Puzzle }
 import ./place { Place }
 import ./report
+import ./saving
 import ./svg
 import ./typed { Name }
 
@@ -62,9 +63,7 @@ fn save(folder: Path, puzzle: Puzzle) {
 
   if puzzle.given is some(box) { stem.add("-{box}") }
 
-  // The key goes first, so that a run that's cut short never leaves a puzzle without its key.
-  io.save("{folder}/{stem}-key.svg", svg.key_page(puzzle))
-  io.save("{folder}/{stem}.svg", svg.puzzle_page(puzzle))
+  saving.save_pair(folder, stem, svg.puzzle_page(puzzle), svg.key_page(puzzle))
   if puzzle.given is some(box) and puzzle.given_arrow() is some(arrow) {
     Console.print("{box}: {report.compass(arrow.direction)}")
   }

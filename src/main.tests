@@ -1,4 +1,5 @@
 // These tests run the real main on a simulated machine.
+import file_details
 import tasks
 import server/scenarios {
   CommandResult, check_concurrent, main_host, read_file, run_command, write_file,
@@ -552,5 +553,17 @@ test "if saves meet and also fail or are killed, a puzzle that's left has its ow
     _ = simulate(() => tasks.map_index(2, at => run_command(save_may, input: samples[at + 1].0)))
     expect_own_key(samples)
     expect_next_save_works(samples[0].0, samples[0].1)
+  })
+}
+
+test "a read-only page is named, and both are left as they were" with scenarios {
+  with_tool(() => {
+    samples = sample_grids(2)
+    expect_next_save_works(samples[0].0, samples[0].1)
+    name = each("arrows-may.svg", "arrows-may-key.svg")
+    main_host().run_function(() => file_details.chmod("./{name}", 0o444))
+    result = run_command(save_may, input: samples[1].0)
+    expect result.exit_code == 1 and result.stderr.contains(name)
+    expect may_pages() == samples[0].1
   })
 }
