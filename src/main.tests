@@ -567,3 +567,14 @@ test "a read-only page is named, and both are left as they were" with scenarios 
     expect may_pages() == samples[0].1
   })
 }
+
+test "a small grid with a ring of numbers and one slip has no answer" with scenarios {
+  with_tool(() => {
+    input = each(
+      "........\n........\n...34...\n..3..4..\n..3..3..\n...43...\n........\n........\n",
+      "........\n........\n...43...\n.13..4..\n..3..5..\n...34...\n........\n........\n",
+    )
+    expect run_command("--check", input: input)
+      == CommandResult { exit_code: 3, stdout: "no answer\n" }
+  })
+}
