@@ -1,3 +1,4 @@
+import random
 import ./model
 import ./sketch
 
@@ -71,4 +72,30 @@ test "a puzzle that we make checks as its own grade, with its key's arrows and n
 
 test "a large grid has no answer if the solver finds a contradiction" {
   expect check(30, sketch.numbers(each("9", "60"))) is :no_answer
+}
+
+type RingCorner = Int where 0 <= it <= 4
+
+// An arrow that meets a ring passes through one of its 1st, 3rd, 5th and 7th squares, and one of
+// the other four. So the counts of real arrows can't be met if just one of them is changed.
+test "a ring with one slip has no answer, wherever it lies and with a few more numbers" (
+  top: RingCorner,
+  left: RingCorner,
+  seed: u64,
+) {
+  var rng = random.new(seed)
+  ring = sketch.numbers(".00./0..0/0..0/.00.")
+    .map(clue => board.Point { row: top + clue.square.row, column: left + clue.square.column })
+  answer = solver.all_choices(8).map(open => open[rng.below(open.size)])
+  var printed = clues.count_all(8, answer).filter(clue => ring.has(clue.square) or rng.chance(0.04))
+  expect check(8, printed) is :several_answers(first, second)
+    and model.is_answer(8, printed, first)
+    and model.is_answer(8, printed, second)
+
+  slipped = ring[rng.below(ring.size)]
+  for edit clue in printed {
+    if clue.square == slipped { clue.count += 1 }
+  }
+
+  expect check(8, printed) is :no_answer
 }

@@ -1,7 +1,9 @@
 #!/usr/bin/env python3
-# Checks large and awkward grids with the built program. Each gets its verdict within a minute, every
-# answer is followed across the grid, and only a graded grid with a name leaves anything on the disk.
+# Checks large and awkward grids with the built program. Each gets its verdict within a minute, or ten
+# seconds up to size 8. Every answer is followed across the grid, and only a graded grid with a name
+# leaves anything on the disk.
 import collections
+import itertools
 import os
 import pathlib
 import random
@@ -11,9 +13,9 @@ STEPS = dict(N=(-1, 0), NE=(-1, 1), E=(0, 1), SE=(1, 1), S=(1, 0), SW=(1, -1), W
 ANSWERS_SHOWN = {"easy": 1, "hard": 1, "needs guessing": 1, "several answers": 2, "no answer": 0, "undecided": 0}
 
 
-def run(*options, text=""):
+def run(*options, text="", seconds=60):
     command = [os.environ["PROGRAM"], *options]
-    return subprocess.run(command, input=text, capture_output=True, text=True, timeout=60)
+    return subprocess.run(command, input=text, capture_output=True, text=True, timeout=seconds)
 
 
 def boxes(side):
@@ -44,9 +46,34 @@ def random_grid(side, seed, digits, straight_weight=1):
     return ["".join(mark if mark in digits else "." for mark in row) for row in counts(side, directions)]
 
 
+# Returns the counts of random arrows on just these squares of a grid of 8, and a few more. In most
+# grids, one or two of the pattern's numbers are off by one.
+def patterned_grid(rng, pattern):
+    exact = random_grid(8, rng.random(), "012345678")
+    shown = pattern + [(rng.randrange(8), rng.randrange(8)) for _ in range(rng.randrange(5))]
+    numbers = {(row, column): int(exact[row][column]) for row, column in shown}
+    for square in rng.sample(pattern, rng.choice([0, 1, 1, 2])):
+        numbers[square] = abs(numbers[square] + rng.choice([-1, 1]))
+    return ["".join(str(numbers.get((row, column), ".")) for column in range(8)) for row in range(8)]
+
+
+def ring(top, left):
+    around = [(0, 1), (0, 2), (1, 3), (2, 3), (3, 2), (3, 1), (2, 0), (1, 0)]
+    return [(top + down, left + right) for down, right in around]
+
+
+def with_reflections(squares):
+    turned = squares + [(column, row) for row, column in squares]
+    return sorted({seen for row, column in turned for seen in itertools.product([row, 7 - row], [column, 7 - column])})
+
+
+# With None, any verdict but `undecided` will do.
 def expect(verdict, rows):
-    result = run("--check", text="\n".join(rows))
+    result = run("--check", text="\n".join(rows), seconds=10 if len(rows) <= 8 else 60)
     lines = result.stdout.splitlines()
+    if verdict is None:
+        verdict = lines[0]
+        assert verdict != "undecided", rows
     is_graded = verdict in ["easy", "hard"]
     assert (lines[0], result.returncode) == (verdict, 0 if is_graded else 3), (rows, result)
     assert len(lines) == 1 + 4 * ANSWERS_SHOWN[verdict] + 2 * is_graded
@@ -63,6 +90,14 @@ def expect(verdict, rows):
 expect("no answer", "..4...4. .2..4.2. 3.3....3 .3....4. .3..334. ...3...2 4..3.4.. 3..34...".split())
 expect("no answer", ".33..3.. .2..2.2. 33.....3 3..3..3. ..4....2 ..35.... ..443.23 ....4.4.".split())
 expect("needs guessing", "..4..... .2..4.2. 3.3..2.3 .3...... ....334. ...3...2 4..3.4.. 3..34...".split())
+
+# A pattern's numbers can depend on each other in ways that no one or two of them show.
+rng = random.Random(1)
+for top, left, _ in itertools.product(range(5), range(5), range(4)):
+    expect(None, patterned_grid(rng, ring(top, left)))
+for _ in range(100):
+    quarter = [(rng.randrange(4), rng.randrange(4)) for _ in range(rng.randint(1, 4))]
+    expect(None, patterned_grid(rng, with_reflections(quarter)))
 
 for grade in ["easy", "hard"]:
     made = run("--size", "30", "--grade", grade, "--seed", "3", "--text", "--out", "unmade").stdout
