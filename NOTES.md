@@ -20,7 +20,7 @@ None.
    puzzle's two pages stay the same byte for byte.
 10. A verdict is never wrong, and every answer shown fits every number.
 11. Only a grid above size 8 that comparing can't finish may be `undecided`. The same grid always gets
-    the same report.
+    the same report. A grid up to size 8 gets it within a few seconds.
 12. Every puzzle that we make checks as its own grade, with its key's arrows and no spare number.
 13. A given arrow is the only one on the puzzle page, and is the one that the key shows in that box.
 14. Giving an arrow changes neither the numbers nor the answer. Without `--given`, no page or report

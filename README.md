@@ -82,10 +82,10 @@ byte-order mark at the very start.
 - `spare:` lists each number that could go by itself, with the grade's way of solving still finishing
   the grid, or says `none`. `r1c3` is row 1, column 3.
 
-**The search's limit.** Up to size 8 there's none, and the slowest grid that we could find takes under a
-second. Above that, the search gives up after 10 million looks at a number, which takes about 10 seconds
-on a grid of 30. It counts work and not time, so the same grid gets the same report on any machine.
-Listing the spare numbers has no limit, and takes about 8 seconds for a hard grid of 30 with 600 numbers.
+**The search's limit.** Up to size 8 there's none, and the slowest grid that we could find takes about
+1.2 seconds and 200 MB. Above that, the search gives up after 10 million looks at a number, which takes
+about 10 seconds on a grid of 30. It counts work and not time, so the same grid gets the same report on
+any machine. Listing the spare numbers has no limit, and can take most of a minute for a full grid of 30.
 
 `--name may` saves an easy or hard grid as `arrows-may.svg` and `arrows-may-key.svg`, with every typed
 number, and prints those names after the report. A name has at most 30 small letters a to z, digits and
@@ -170,8 +170,9 @@ It's also proved that the command never panics, whatever its options and its inp
 - A grid of any size reads back as it was written, and a wrong line is named.
 - A typed grid's pages show all of its numbers. Those of a retyped puzzle of 5 differ from its own only
   in the name.
-- A script gives the checker awkward grids of 8 and of 30, allows each a minute, and follows the arrows
-  of every answer that's printed.
+- A ring of numbers with one slip has no answer, wherever it lies in a grid of 8.
+- A script gives the checker rings, symmetrical patterns and other awkward grids. It allows ten seconds
+  for a grid of 8 and a minute for one of 30, and follows the arrows of every answer that's printed.
 
 ## The code
 
@@ -179,4 +180,5 @@ In src/, `board` has the geometry and `clues` says what fits. `solver` makes ded
 it to build a puzzle, `svg` draws the pages, and `main` is the command. `reasoning` defines what the
 numbers can show, and `proofs/solver` has the lemmas that tie the solver to that. `typed` reads and
 writes a grid as text, `checker` gives it a verdict, with `search` for trial and error, and `report`
-words that. `place` reads a box's name, and `saving` puts the two pages on the disk together.
+words that. If a small grid's search runs long, `balance` tests all the numbers at once before each
+guess. `place` reads a box's name, and `saving` puts the two pages on the disk together.

@@ -1,4 +1,5 @@
 // Finds a grid's answers by trial and error, from where the solver got stuck.
+import ./balance
 import ./board { Arrow }
 import ./clues { Clue, is_exact }
 import ./reasoning { Choices, allows, has_no_empty_box, is_within }
@@ -12,7 +13,8 @@ pub spec fn is_answer(choices: [List<Arrow>], printed: [Clue], arrows: [Arrow]) 
 }
 
 // Stops at the second answer. It gives up once it has looked at a number `max_looks` times, which
-// doesn't depend on the machine as a time limit would.
+// doesn't depend on the machine as a time limit would. With no limit, it tests all the numbers at
+// once before each guess. That spares it the long dead ends, but only a small grid can afford it.
 pub fn run(printed: [Clue], start: Choices, max_looks: Size?) -> Outcome {
   proved require start.size > 0 and has_no_empty_box(start)
   claim match result {
@@ -44,7 +46,9 @@ pub fn run(printed: [Clue], start: Choices, max_looks: Size?) -> Outcome {
       :out_of_looks => return :gave_up
       :contradiction(at) => blame[at] += 1.0
       :stuck => if box_to_guess(choices, printed, blame) is some(at) {
-        pending.append(guesses(choices, at))
+        if max_looks is not none or balance.is_possible(choices, printed) {
+          pending.append(guesses(choices, at))
+        }
       } else {
         answer = solver.settled_arrows(choices)
         proof reasoning.last_arrows_are_exact(choices, printed, answer)

@@ -11,14 +11,15 @@ fn from_empty_border(side: Side, printed: [Clue], max_looks: Size? = none) -> Ou
 test "the search finds no answer, one or several, as the model does" (side: SmallSide, seed: u64) {
   printed = sketch.careless_numbers(side, seed)
   expected = model.count_to_two(side, printed)
-  match from_empty_border(side, printed) {
+  max_looks: Size? = if each(true, false) { 10_000_000 } else { none }
+  match from_empty_border(side, printed, max_looks) {
     :no_answer => expect expected == 0
     :one(answer) => expect expected == 1 and model.is_answer(side, printed, answer)
     :several(first, second) => {
       expect expected == 2 and first != second
       expect model.is_answer(side, printed, first) and model.is_answer(side, printed, second)
     }
-    :gave_up => panic("there was no limit")
+    :gave_up => panic("a small grid needs far fewer looks")
   }
 }
 

@@ -90,6 +90,8 @@ def expect(verdict, rows):
 expect("no answer", "..4...4. .2..4.2. 3.3....3 .3....4. .3..334. ...3...2 4..3.4.. 3..34...".split())
 expect("no answer", ".33..3.. .2..2.2. 33.....3 3..3..3. ..4....2 ..35.... ..443.23 ....4.4.".split())
 expect("needs guessing", "..4..... .2..4.2. 3.3..2.3 .3...... ....334. ...3...2 4..3.4.. 3..34...".split())
+expect("needs guessing", ".3.33.4. ..2343.. .42....3 .4....43 44.3.... .....2.. ..4434.. ..4.4..3".split())
+expect("several answers", "..34..43 ....3... .2.....3 33..2.3. 33....2. 5......4 ...23..3 .23..3..".split())
 
 # A pattern's numbers can depend on each other in ways that no one or two of them show.
 rng = random.Random(1)
