@@ -31,7 +31,6 @@ proof fn answer_balances(arrows: [Arrow], numbers: [Weighted]) {
     rest = numbers[..numbers.size - 1]
     answer_balances(arrows, rest)
     one_more_number(arrows, rest, last)
-    prove numbers == rest + [last]
   }
 }
 
