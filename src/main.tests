@@ -1,20 +1,17 @@
-// These tests run the real main on a simulated machine.
-import file_details
-import tasks
-import server/scenarios {
-  CommandResult, check_concurrent, main_host, read_file, run_command, write_file,
-}
+// These tests run the real main on a simulated machine. Those of saving are in saving.tests.
+import server/scenarios { CommandResult, main_host, read_file, run_command, write_file }
 import ./reading
 import ./sketch
 import ./model
 
-fn with_tool(scene: fn()) {
-  scenarios.run(
-    main,
-    autostart: false,
-    files: [("taken", ""), ("arrows-3-hard-1-key.svg/inside", "")],
-    scene,
-  )
+// Starts with an empty disk.
+pub fn with_tool(scene: fn()) { scenarios.run(main, autostart: false, scene) }
+
+// Each page is none if it isn't on the disk.
+pub data Pages { puzzle: Text? = none, key: Text? = none }
+
+pub fn read_pages(stem: Str) -> Pages {
+  Pages { puzzle: read_file("{stem}.svg"), key: read_file("{stem}-key.svg") }
 }
 
 test "the options choose the puzzle and where it's saved" with scenarios {
@@ -34,17 +31,6 @@ test "with no options, it saves a hard grid of 6 under a seed that makes it agai
     expect run_command("--seed {seed} --out again").exit_code == 0
     expect read_file(name) is some(page) and read_file("again/{name}") == page
     expect run_command("").stdout.lines()[0] != name
-  })
-}
-
-test "saving replaces files of the same name" with scenarios {
-  with_tool(() => {
-    write_file("arrows-3-easy-2.svg", "stale")
-    write_file("arrows-3-easy-2-key.svg", "stale")
-    expect run_command("--size 3 --grade easy --seed 2").exit_code == 0
-    puzzle = maker.make(3, :easy, 2)
-    expect read_file("arrows-3-easy-2.svg") == svg.puzzle_page(puzzle)
-    expect read_file("arrows-3-easy-2-key.svg") == svg.key_page(puzzle)
   })
 }
 
@@ -80,21 +66,6 @@ test "the help gives the range of sizes" with scenarios {
   })
 }
 
-test "a folder that can't be made exits with 1" with scenarios {
-  with_tool(() => {
-    expect run_command("--out taken/may")
-      == CommandResult { exit_code: 1, stderr: "arrows: \"taken/may\": it isn't a folder\n" }
-  })
-}
-
-test "a puzzle isn't saved if its key can't be" with scenarios {
-  with_tool(() => {
-    result = run_command("--size 3 --seed 1")
-    expect result.exit_code == 1 and result.stdout == ""
-    expect read_file("arrows-3-hard-1.svg") is none
-  })
-}
-
 const hard_6_2 =
   "# 6 hard 2\n1 3 . . . 2\n2 . 4 1 . .\n4 . . . . .\n4 . . . 3 .\n0 . . . . 4\n. 4 . 5 2 .\n"
 
@@ -105,6 +76,7 @@ test "--text prints the puzzle instead of saving it" with scenarios {
     expect read_file("arrows-6-hard-2.svg") is none and read_file("arrows-6-hard-2-key.svg") is none
 
     // This folder can't be made, so nothing tried to.
+    write_file("taken", "a file is in the folder's place")
     expect run_command("--seed 2 --text --out taken/may") == CommandResult { stdout: hard_6_2 }
   })
 }
@@ -135,8 +107,8 @@ test "--check reads what --text prints, and reports its grade, answer and compar
   })
 }
 
-const edited_grid = "# a hard grid, with one number added\r\n1.32\r\n43.4\r\n\r\n0.2.\r\n...2"
-const edited_report = """
+pub const edited_grid = "# a hard grid, with one number added\r\n1.32\r\n43.4\r\n\r\n0.2.\r\n...2"
+pub const edited_report = """
   easy
   top: SE S SW S
   bottom: NE N N NW
@@ -149,6 +121,7 @@ const edited_report = """
 
 test "--check lists the spare numbers, and makes no folder" with scenarios {
   with_tool(() => {
+    write_file("taken", "a file is in the folder's place")
     expect run_command("--check --out taken/may", input: edited_grid)
       == CommandResult { stdout: edited_report }
   })
@@ -191,7 +164,7 @@ test "a grid that isn't easy or hard exits with 3" with scenarios {
   })
 }
 
-fn refusal(message: Str) -> CommandResult {
+pub fn refusal(message: Str) -> CommandResult {
   CommandResult { exit_code: 2, stderr: "arrows: {message}\n" }
 }
 
@@ -255,6 +228,7 @@ test "one of our own puzzles, typed again, gets the same pages but for the name"
 
 test "with any other verdict, --name saves nothing" with scenarios {
   with_tool(() => {
+    write_file("taken", "a file is in the folder's place")
     expect run_command("--check --name june", input: ambiguous_grid)
       == CommandResult { exit_code: 3, stdout: ambiguous_report }
     for input in [ambiguous_grid, guessing_grid, impossible_grid] {
@@ -299,16 +273,6 @@ test "a bad name, or a name without --check, exits with 2" with scenarios {
 
     expect run_command("--name may") == refusal("--name needs --check (see --help)")
     expect run_command("--name may --text") == refusal("--name needs --check (see --help)")
-  })
-}
-
-test "a typed grid that can't be saved is still reported, and exits with 1" with scenarios {
-  with_tool(() => {
-    expect run_command("--check --name may --out taken/may", input: edited_grid) == CommandResult {
-      exit_code: 1,
-      stdout: edited_report,
-      stderr: "arrows: \"taken/may\": it isn't a folder\n",
-    }
   })
 }
 
@@ -413,14 +377,6 @@ test "without a seed, --given finds a hard puzzle that can take the box" with sc
   })
 }
 
-test "no direction is printed for pages that can't be saved" with scenarios {
-  with_tool(() => {
-    write_file("arrows-6-hard-2-top3.svg/inside", "")
-    result = run_command("--seed 2 --given top3")
-    expect result.exit_code == 1 and result.stdout == ""
-  })
-}
-
 test "a byte-order mark is ignored at the start of the input, and wrong in a later row"
     with scenarios {
   with_tool(() => {
@@ -434,7 +390,7 @@ test "a byte-order mark is ignored at the start of the input, and wrong in a lat
 }
 
 test "an option that takes a value can't be given twice" with scenarios {
-  scenarios.run(main, autostart: false, () => {
+  with_tool(() => {
     for (options, repeated) in [
       ("--seed 2 --given top3 --given left1", "--given"),
       ("--seed 2 --text --seed 2", "--seed"),
@@ -459,112 +415,6 @@ test "an option that takes no value may be repeated" with scenarios {
     expect run_command("--seed 2 --text --text") == CommandResult { stdout: hard_6_2 }
     expect run_command("--check --check", input: edited_grid)
       == CommandResult { stdout: edited_report }
-  })
-}
-
-const save_may = "--check --name may"
-
-test "a folder in the puzzle's place is named, and the key is left as it was" with scenarios {
-  with_tool(() => {
-    write_file("arrows-may.svg/note.txt", "a folder is in the page's place\n")
-    write_file("arrows-may-key.svg", "an earlier key\n")
-    result = run_command(save_may, input: edited_grid)
-    expect result.exit_code == 1 and result.stdout == edited_report
-    expect result.stderr.contains("arrows-may.svg")
-    expect read_file("arrows-may-key.svg") == "an earlier key\n"
-  })
-}
-
-test "using a name again replaces both pages" with scenarios {
-  with_tool(() => {
-    write_file("pages/arrows-may.svg", "an earlier puzzle\n")
-    write_file("pages/arrows-may-key.svg", "an earlier key\n")
-    expect run_command("{save_may} --out pages", input: edited_grid)
-      == CommandResult { stdout: edited_report + "arrows-may.svg\narrows-may-key.svg\n" }
-    expect run_command(save_may, input: edited_grid).exit_code == 0
-    for name in ["arrows-may.svg", "arrows-may-key.svg"] {
-      expect read_file(name) is some(page) and read_file("pages/{name}") == page
-    }
-  })
-}
-
-// The puzzle's page and then its key, each if it's there.
-type Pair = (Text?, Text?)
-
-fn may_pages(folder: Str = ".") -> Pair {
-  (read_file("{folder}/arrows-may.svg"), read_file("{folder}/arrows-may-key.svg"))
-}
-
-// Returns a grid for each seed, with the pages that it gets in a folder of its own.
-fn sample_grids(count: Size) -> List<(Text, Pair)> {
-  List.filled_by(count, seed => {
-    grid = run_command("--size 3 --grade easy --seed {seed} --text").stdout
-    expect run_command("{save_may} --out sample{seed}", input: grid).exit_code == 0
-    (grid, may_pages("sample{seed}"))
-  })
-}
-
-fn expect_own_key(samples: [(Text, Pair)]) {
-  found = may_pages()
-  expect found.0 is none or samples.any(((_, pages)) => pages == found)
-}
-
-fn expect_next_save_works(grid: Str, pages: Pair) {
-  expect run_command(save_may, input: grid).exit_code == 0
-  expect may_pages() == pages
-}
-
-test "however a save fails or is killed, a puzzle that's left has its own key" with scenarios {
-  with_tool(() => {
-    samples = sample_grids(3)
-    if each(true, false) { expect_next_save_works(samples[0].0, samples[0].1) }
-    result = simulate(() => run_command(save_may, input: samples[1].0))
-    expect_own_key(samples)
-    if result.exit_code == 0 { expect may_pages() == samples[1].1 }
-    expect_next_save_works(samples[2].0, samples[2].1)
-  })
-}
-
-test "two saves under one name end as if one came after the other" with scenarios {
-  with_tool(() => {
-    samples = sample_grids(3)
-    if each(true, false) { expect_next_save_works(samples[0].0, samples[0].1) }
-    check_concurrent(save_may, save_may, first_input: samples[1].0, second_input: samples[2].0)
-  })
-}
-
-test "three saves at once all succeed, and leave one grid's pages" with scenarios {
-  with_tool(() => {
-    samples = sample_grids(3)
-    results = simulate(only: [], () => {
-      tasks.map_index(3, at => run_command(save_may, input: samples[at].0))
-    })
-
-    expect results.all(result => result.exit_code == 0) and may_pages().0 is not none
-    expect_own_key(samples)
-  })
-}
-
-test "if saves meet and also fail or are killed, a puzzle that's left has its own key"
-    with scenarios {
-  with_tool(() => {
-    samples = sample_grids(3)
-    expect_next_save_works(samples[0].0, samples[0].1)
-    _ = simulate(() => tasks.map_index(2, at => run_command(save_may, input: samples[at + 1].0)))
-    expect_own_key(samples)
-    expect_next_save_works(samples[0].0, samples[0].1)
-  })
-}
-
-test "a read-only page is named, and both are left as they were" with scenarios {
-  with_tool(() => {
-    samples = sample_grids(2)
-    expect_next_save_works(samples[0].0, samples[0].1)
-    name = each("arrows-may.svg", "arrows-may-key.svg")
-    main_host().run_function(() => file_details.chmod("./{name}", 0o444))
-    result = run_command(save_may, input: samples[1].0)
-    expect result.exit_code == 1 and result.stderr.contains(name)
-    expect may_pages() == samples[0].1
   })
 }
 
