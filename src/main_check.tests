@@ -107,6 +107,28 @@ test "a small grid with a ring of numbers and one slip has no answer" {
   })
 }
 
+test "a small grid that takes a long search is still decided" {
+  with_tool(() => {
+    input = "..4.....\n.2..4.2.\n3.3..2.3\n.3......\n....334.\n...3...2\n4..3.4..\n3..34...\n"
+    stdout = """
+      needs guessing
+      top: S S S S SE SE SW SW
+      bottom: NE NW N NE NE NW NW NW
+      left: SE E E E E SE NE NE
+      right: W SW SW SW W NW NW W
+
+      """
+    expect run_command("--check", input: input) == CommandResult { exit_code: 3, stdout }
+  })
+}
+
+test "a number that's too high for any square has no answer" {
+  with_tool(() => {
+    expect run_command("--check --check", input: "  # too high for any square\n...\n.9.\n...\n")
+      == CommandResult { exit_code: 3, stdout: "no answer\n" }
+  })
+}
+
 // ---- Pages for a typed grid
 
 test "--name saves pages with every typed number, the grade that was found and the name" {
@@ -124,6 +146,27 @@ test "--name saves pages with every typed number, the grade that was found and t
     expect Set.of(reading.arrows(key)) == model.aims(sketch.arrows(4, "↘↓↙↓ ↗↑↑↖ ↘→↘→ ←↙↖↖"))
     expect reading.highlighted(key) == [board.Point { row: 2, column: 0 }]
     expect reading.caption(key).starts_with("Start with the circled 0.")
+  })
+}
+
+test "a hard grid's pages keep its spare numbers" {
+  with_tool(() => {
+    stdout = """
+      hard
+      top: S S S S SW
+      bottom: N N NW NW NW
+      left: SE SE E SE E
+      right: W SW W SW W
+      comparisons: 3
+      spare: r1c1 r1c4 r3c4
+      arrows-july.svg
+      arrows-july-key.svg
+
+      """
+    expect run_command("--check --name july", input: "3.23.\n.2..0\n..33.\n4..2.\n..6..\n")
+      == CommandResult { stdout }
+    drawn = read_file(each("arrows-july.svg", "arrows-july-key.svg")) else panic("not saved")
+    expect reading.numbers(drawn) == sketch.numbers("3.23./.2..0/..33./4..2./..6..")
   })
 }
 

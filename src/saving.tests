@@ -89,6 +89,17 @@ test "a folder in the puzzle's place is named, and the key is left as it was" {
   })
 }
 
+test "a folder in the key's place is named, and the puzzle is left as it was" {
+  with_tool(() => {
+    write_file("arrows-6-hard-2-top3.svg", "an earlier puzzle\n")
+    write_file("arrows-6-hard-2-top3-key.svg/note.txt", "a folder is in the key's place\n")
+    result = run_command("--seed 2 --given top3")
+    expect result.exit_code == 1 and result.stdout == ""
+    expect result.stderr.contains("arrows-6-hard-2-top3-key.svg")
+    expect read_file("arrows-6-hard-2-top3.svg") == "an earlier puzzle\n"
+  })
+}
+
 test "no direction is printed for pages that can't be saved" {
   with_tool(() => {
     write_file("arrows-6-hard-2-top3.svg/note.txt", "a folder is in the page's place\n")

@@ -115,6 +115,9 @@ expect("easy", random_grid(30, 8, "012345678"))
 expect("hard", random_grid(30, 58, "3456", straight_weight=3))
 expect("undecided", random_grid(30, 13, "34"))
 
+# One size up from those that are always decided, a ring with a slip outlasts the search.
+expect("undecided", "......... ......... ...34.... ..3..4... ..3..3... ...43.... ......... ......... .........".split())
+
 SMALL = "1.32\n43.4\n0.2.\n...2\n"
 assert run("--check", "--out", "unmade", text="# a long comment\n" * 1_000_000 + SMALL).returncode == 0
 assert run("--check", "--name", "june", "--out", "unmade", text="33\n33\n").returncode == 3
