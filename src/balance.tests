@@ -1,11 +1,9 @@
 import ./model
-import ./sketch
+import ./sketch { TinySide }
 import ./solver
 
-type SmallSide = Int where 2 <= it <= 5  // The model's own search is slow on larger grids.
-
 // The search is only quick if a grid with no answer is found out, which the claim doesn't say.
-test "numbers are possible just when the model finds an answer" (side: SmallSide, seed: u64) {
+test "numbers are possible just when the model finds an answer" (side: TinySide, seed: u64) {
   printed = sketch.careless_numbers(side, seed)
   expect is_possible(solver.all_choices(side), printed) == (model.count_to_two(side, printed) > 0)
 }

@@ -1,9 +1,8 @@
 import random
 import ./model
-import ./sketch
+import ./sketch { TinySide }
 
-type SmallSide = Int where 2 <= it <= 5  // The model's own search is slow on larger grids.
-type MadeSide = Int where 2 <= it <= 9   // One more than is always decided.
+type MadeSide = Int where 2 <= it <= 9  // One more than is always decided.
 
 fn model_finishes(method: Method, side: Side, printed: [Clue]) -> Bool {
   model.left_by(method, side, printed).size == 4 * side
@@ -35,7 +34,7 @@ fn expect_model_agrees(side: Side, printed: [Clue]) {
   }
 }
 
-test "the model agrees with the verdict on a careless grid" (side: SmallSide, seed: u64) {
+test "the model agrees with the verdict on a careless grid" (side: TinySide, seed: u64) {
   set_time_limit(120s)  // The model solves the grid again for each number.
   expect_model_agrees(side, sketch.careless_numbers(side, seed))
 }
@@ -86,8 +85,8 @@ test "a ring with one slip has no answer, wherever it lies and with a few more n
   var rng = random.new(seed)
   ring = sketch.numbers(".00./0..0/0..0/.00.")
     .map(clue => board.Point { row: top + clue.square.row, column: left + clue.square.column })
-  answer = solver.all_choices(8).map(open => open[rng.below(open.size)])
-  var printed = clues.count_all(8, answer).filter(clue => ring.has(clue.square) or rng.chance(0.04))
+  counts = sketch.random_counts(8, edit rng)
+  var printed = counts.filter(clue => ring.has(clue.square) or rng.chance(0.04))
   expect check(8, printed) is :several_answers(first, second)
     and model.is_answer(8, printed, first)
     and model.is_answer(8, printed, second)

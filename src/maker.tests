@@ -1,7 +1,5 @@
 import ./model
-import ./sketch
-
-type SmallSide = Int where 2 <= it <= 7  // One more than the default.
+import ./sketch { SmallSide }
 
 test "trial and error finds just one answer" (side: SmallSide, grade: Grade, seed: u64) {
   set_time_limit(120s)  // Trial and error is slow on some of the larger grids.

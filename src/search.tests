@@ -1,14 +1,12 @@
 import ./board { Side }
 import ./model
-import ./sketch
-
-type SmallSide = Int where 2 <= it <= 5  // The model's own search is slow on larger grids.
+import ./sketch { TinySide }
 
 fn from_empty_border(side: Side, printed: [Clue], max_looks: Size? = none) -> Outcome {
   run(printed, solver.all_choices(side), max_looks)
 }
 
-test "the search finds no answer, one or several, as the model does" (side: SmallSide, seed: u64) {
+test "the search finds no answer, one or several, as the model does" (side: TinySide, seed: u64) {
   printed = sketch.careless_numbers(side, seed)
   expected = model.count_to_two(side, printed)
   max_looks: Size? = if each(true, false) { 10_000_000 } else { none }

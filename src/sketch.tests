@@ -1,9 +1,14 @@
-// Lets a test write a grid or its arrows as text, or slip up in a grid.
-import random
+// Gives a test its grids and arrows, either written as text or drawn at random.
+import random { Rng }
 import ./board { Arrow, Direction, Point, Side }
 import ./clues { Clue }
 import ./place { Place }
 import ./solver
+
+pub type SmallSide = Int where 2 <= it <= 7  // One more than the default.
+
+// The model is slow on larger grids if it has to search them, or try every pair at each step.
+pub type TinySide = Int where 2 <= it <= 5
 
 // Reads rows such as "2.0/.../1.4", where a dot is an empty square.
 pub fn numbers(rows: Str) -> List<Clue> {
@@ -40,12 +45,23 @@ pub fn boxes(side: Side) -> List<Place> {
   )
 }
 
+// Returns a number for every square, from random arrows.
+pub fn random_counts(side: Side, edit rng: Rng) -> List<Clue> {
+  clues.count_all(side, solver.all_choices(side).map(open => open[rng.below(open.size)]))
+}
+
+// Returns most of the numbers of random arrows.
+pub fn exact_numbers(side: Side, seed: u64) -> List<Clue> {
+  var rng = random.new(seed)
+  random_counts(side, edit rng).filter(_ => rng.chance(0.8))
+}
+
 // Returns some of the numbers of random arrows. Half of the time, one of them is off by one.
 pub fn careless_numbers(side: Side, seed: u64) -> List<Clue> {
   var rng = random.new(seed)
-  answer = solver.all_choices(side).map(open => open[rng.below(open.size)])
+  counts = random_counts(side, edit rng)
   share = 0.3 + 0.8 * rng.float()
-  var printed = clues.count_all(side, answer).filter(_ => rng.chance(share))
+  var printed = counts.filter(_ => rng.chance(share))
   if not printed.is_empty() and rng.chance(0.5) {
     edit clue = printed[rng.below(printed.size)]
     clue.count = if clue.count == 0 or rng.chance(0.5) { clue.count + 1 } else { clue.count - 1 }

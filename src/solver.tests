@@ -1,20 +1,10 @@
-import random
 import ./board { Direction, Point }
 import ./maker
 import ./model
-import ./sketch
-
-type SmallSide = Int where 2 <= it <= 7  // One more than the default.
+import ./sketch { SmallSide, TinySide }
 
 fn directions_at(choices: Choices, box: Point) -> List<Direction> {
   choices.flat_map(arrows => arrows.filter(arrow => arrow.box == box)).map(arrow => arrow.direction)
-}
-
-// Returns most of the numbers of some random arrows.
-fn random_numbers(side: Side, seed: u32) -> List<Clue> {
-  var rng = random.new(seed)
-  answer = all_choices(side).map(arrows => arrows[rng.below(arrows.size)])
-  clues.count_all(side, answer).filter(_ => rng.chance(0.8))
 }
 
 test "a zero turns every arrow away" {
@@ -54,7 +44,7 @@ test "numbers that contradict each other aren't solved" {
 }
 
 test "the solver leaves the same arrows as the model" (side: SmallSide, method: Method, seed: u32) {
-  printed = random_numbers(side, seed)
+  printed = sketch.exact_numbers(side, seed)
   left = deduce(side, printed, method).flat_map(arrows => arrows)
   expect model.aims(left) == model.left_by(method, side, printed)
   expect model.aims(left).size == left.size
@@ -72,7 +62,7 @@ test "comparing two numbers in a row shows what neither does alone" {
 }
 
 test "a grid that the solver finishes has one answer by trial and error" (seed: u32) {
-  printed = random_numbers(3, seed)
+  printed = sketch.exact_numbers(3, seed)
   if solves(3, printed, :comparing) { expect model.count_answers(3, printed) == 1 }
 }
 
@@ -94,22 +84,20 @@ test "numbers that show nothing give no first deduction" {
 }
 
 test "the solver stops only when no number or pair shows any more" (side: SmallSide, seed: u32) {
-  printed = random_numbers(side, seed)
+  printed = sketch.exact_numbers(side, seed)
   var left = deduce(side, printed, :comparing)
   for evidence in singles(printed) + pairs(printed) { expect not narrow(edit left, evidence) }
 }
 
-type TinySide = Int where 2 <= it <= 5  // The model tries every pair again at each step.
-
 test "each step uses the numbers that the model's does" (side: TinySide, seed: u32) {
   set_time_limit(120s)
-  for printed in [random_numbers(side, seed), maker.make(side, :hard, seed).printed] {
+  for printed in [sketch.exact_numbers(side, seed), maker.make(side, :hard, seed).printed] {
     expect steps(side, printed).map(evidence => evidence.numbers()) == model.steps(side, printed)
   }
 }
 
 test "the first step is the first deduction" (side: SmallSide, seed: u32) {
-  printed = random_numbers(side, seed)
+  printed = sketch.exact_numbers(side, seed)
   expect steps(side, printed).first() == first_deduction(side, printed)?.evidence
 }
 

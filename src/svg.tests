@@ -2,9 +2,7 @@ import ./board { Side }
 import ./maker { Grade }
 import ./model
 import ./reading
-import ./sketch
-
-type SmallSide = Int where 2 <= it <= 7  // One more than the default.
+import ./sketch { SmallSide, TinySide }
 
 test "the page has a box at each place on the border, and each number in its square" (
   side: SmallSide,
@@ -220,8 +218,6 @@ test "a given arrow is the only one on the page, and is the key's, in a heavy bo
     expect reading.heavy_boxes(shown).is_empty()
   }
 }
-
-type TinySide = Int where 2 <= it <= 5  // The model tries every pair again at each step.
 
 test "the key's first deduction starts from the given arrow, and its words are true" (
   side: TinySide,
