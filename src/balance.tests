@@ -5,7 +5,8 @@ import ./solver
 // The search is only quick if a grid with no answer is found out, which the claim doesn't say.
 test "numbers are possible just when the model finds an answer" (side: TinySide, seed: u64) {
   printed = sketch.careless_numbers(side, seed)
-  expect is_possible(solver.all_choices(side), printed) == (model.count_to_two(side, printed) > 0)
+  expect is_possible(solver.all_choices(side), printed)
+    == (model.count_answers(side, printed, up_to: 2) > 0)
 }
 
 test "only the open arrows count" {

@@ -4,26 +4,22 @@ import ./sketch { TinySide }
 
 type MadeSide = Int where 2 <= it <= 9  // One more than is always decided.
 
-fn model_finishes(method: Method, side: Side, printed: [Clue]) -> Bool {
-  model.left_by(method, side, printed).size == 4 * side
-}
-
 fn expect_model_agrees(side: Side, printed: [Clue]) {
-  answers = model.count_to_two(side, printed)
+  answers = model.count_answers(side, printed, up_to: 2)
   match check(side, printed) {
     :graded(graded) => {
       method: Method = if graded.grade is :hard { :comparing } else { :one_at_a_time }
       expect answers == 1 and model.is_answer(side, printed, graded.answer)
-      expect model_finishes(method, side, printed)
-      expect model_finishes(:one_at_a_time, side, printed) == (graded.grade is :easy)
+      expect model.finishes(method, side, printed)
+      expect model.finishes(:one_at_a_time, side, printed) == (graded.grade is :easy)
       expect graded.comparisons == model.steps(side, printed).count(used => used.size == 2)
       expect graded.spare == printed.filter(clue => {
-        model_finishes(method, side, printed.filter(other => other != clue))
+        model.finishes(method, side, printed.filter(other => other != clue))
       })
     }
     :needs_guessing(answer) => {
       expect answers == 1 and model.is_answer(side, printed, answer)
-      expect not model_finishes(:comparing, side, printed)
+      expect not model.finishes(:comparing, side, printed)
     }
     :several_answers(first, second) => {
       expect answers == 2 and first != second

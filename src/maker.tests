@@ -11,10 +11,10 @@ test "single numbers settle every box of an easy grid, and never of a hard one" 
   grade: Grade,
   seed: u64,
 ) {
-  left = model.left_by(:one_at_a_time, side, make(side, grade, seed).printed).size
+  printed = make(side, grade, seed).printed
   match grade {
-    :easy => expect left == 4 * side
-    :hard => expect left > 4 * side
+    :easy => expect model.finishes(:one_at_a_time, side, printed)
+    :hard => expect model.gets_stuck(:one_at_a_time, side, printed)
   }
 }
 
@@ -41,8 +41,7 @@ test "the model finishes the puzzle too, and can spare none of its numbers" (
   method: Method = if grade is :hard { :comparing } else { :one_at_a_time }
   expect model.left_by(method, side, puzzle.printed) == model.aims(puzzle.answer)
   for erased in puzzle.printed {
-    expect model.left_by(method, side, puzzle.printed.filter(clue => clue != erased)).size
-      > 4 * side
+    expect model.gets_stuck(method, side, puzzle.printed.filter(clue => clue != erased))
   }
 }
 
@@ -50,7 +49,7 @@ test "the model agrees with a default grid's answer and its grade" {
   puzzle = make(6, :hard, u64(each(1..=10)))
   expect model.count_answers(6, puzzle.printed) == 1
   expect model.left_by(:comparing, 6, puzzle.printed) == model.aims(puzzle.answer)
-  expect model.left_by(:one_at_a_time, 6, puzzle.printed).size > 24
+  expect model.gets_stuck(:one_at_a_time, 6, puzzle.printed)
 }
 
 test "a seed repeats its puzzle, and other seeds give others" {
@@ -136,8 +135,7 @@ test "a box is refused just when its arrow would let single numbers finish a har
   plain = make(side, grade, seed)
   for at, box in sketch.boxes(side) {
     arrow = plain.answer[at]
-    is_refused =
-      grade is :hard and model.left_by(:one_at_a_time, side, plain.printed, arrow).size == 4 * side
+    is_refused = grade is :hard and model.finishes(:one_at_a_time, side, plain.printed, arrow)
     expect (plain.with_given(box) is none) == is_refused
     if plain.with_given(box) is some(helped) {
       expect helped.given_arrow() == arrow and Puzzle { ..helped, given: none } == plain

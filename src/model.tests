@@ -135,6 +135,16 @@ pub fn left_by(method: Method, side: Int, printed: [Clue], given: Arrow? = none)
   aims
 }
 
+// Whether the method leaves as many arrows as there are boxes.
+pub fn finishes(method: Method, side: Int, printed: [Clue], given: Arrow? = none) -> Bool {
+  left_by(method, side, printed, given).size == border(side).size
+}
+
+// Whether it leaves more. A contradiction can leave fewer, so this says more than `not finishes`.
+pub fn gets_stuck(method: Method, side: Int, printed: [Clue]) -> Bool {
+  left_by(method, side, printed).size > border(side).size
+}
+
 // Keeps the arrows with which the boxes still pass the test.
 fn passing(boxes: [List<Trail>], is_possible: fn([List<Trail>]) -> Bool) -> List<List<Trail>> {
   List.filled_by(boxes.size, at => {
@@ -171,30 +181,24 @@ pub fn aims(arrows: [Arrow]) -> Set<Aim> {
   }))
 }
 
-// Counts the sets of arrows that fit, by trial and error. Dropping the arrows that a number forbids
-// after each guess keeps that quick.
-pub fn count_answers(side: Int, printed: [Clue]) -> Int { search(trails(side), printed) }
-
-fn search(boxes: [List<Trail>], printed: [Clue]) -> Int {
-  left = prune(boxes, printed, [])
-  if left.any(own => own.is_empty()) or not printed.all(clue => can_meet(left, clue)) { return 0 }
-  at = left.find_where(own => own.size > 1) else return 1
-  left[at].sum(trail => search(with_only(left, at, trail), printed))
+// Counts the sets of arrows that fit, by trial and error, and stops if it reaches `up_to`. Dropping
+// the arrows that a number forbids after each guess keeps that quick.
+pub fn count_answers(side: Int, printed: [Clue], up_to: Int = Int.max_value()) -> Int {
+  search(trails(side), printed, up_to)
 }
 
-// Like `count_answers`, but it stops at 2.
-pub fn count_to_two(side: Int, printed: [Clue]) -> Int { search_to_two(trails(side), printed) }
-
-fn search_to_two(boxes: [List<Trail>], printed: [Clue]) -> Int {
+fn search(boxes: [List<Trail>], printed: [Clue], up_to: Int) -> Int {
   left = prune(boxes, printed, [])
   if left.any(own => own.is_empty()) or not printed.all(clue => can_meet(left, clue)) { return 0 }
   at = left.find_where(own => own.size > 1) else return 1
   var found = 0
   for trail in left[at] {
-    if found < 2 { found += search_to_two(with_only(left, at, trail), printed) }
+    if found < up_to {
+      found += search(with_only(left, at, trail), printed, up_to - found)
+    }
   }
 
-  min(found, 2)
+  found
 }
 
 // Whether each box has one arrow that passes a square, and each number counts those that pass it.

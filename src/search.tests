@@ -8,7 +8,7 @@ fn from_empty_border(side: Side, printed: [Clue], max_looks: Size? = none) -> Ou
 
 test "the search finds no answer, one or several, as the model does" (side: TinySide, seed: u64) {
   printed = sketch.careless_numbers(side, seed)
-  expected = model.count_to_two(side, printed)
+  expected = model.count_answers(side, printed, up_to: 2)
   max_looks: Size? = if each(true, false) { 10_000_000 } else { none }
   match from_empty_border(side, printed, max_looks) {
     :no_answer => expect expected == 0

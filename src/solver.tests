@@ -35,6 +35,7 @@ test "trial and error counts every answer" {
   // Each of the 8 boxes has two arrows, and 6 of those boxes have one that passes a given corner.
   expect model.count_answers(2, []) == 256
   expect model.count_answers(2, sketch.numbers("3./..")) == 4 * 20
+  expect model.count_answers(2, [], up_to: 2) == 2
 }
 
 test "numbers that contradict each other aren't solved" {
@@ -122,5 +123,5 @@ test "from a given arrow, the solver begins and ends as the model does" (
   first = first_deduction(side, puzzle.printed, given) else panic("stuck")
   expect first.evidence.numbers() == model.steps(side, puzzle.printed, given)[0]
   expect is_easy_with(side, puzzle.printed, given)
-    == (model.left_by(:one_at_a_time, side, puzzle.printed, given).size == 4 * side)
+    == model.finishes(:one_at_a_time, side, puzzle.printed, given)
 }
