@@ -1,7 +1,7 @@
 // Judges a typed grid: how many answers it has, and how hard it is.
 import ./board { Arrow, Side }
 import ./clues { Clue, fits }
-import ./maker { Grade }
+import ./puzzles { Grade, Puzzle }
 import ./reasoning { Method, gets_stuck, is_needed }
 import ./search
 import ./solver
@@ -33,7 +33,7 @@ spec fn lists_spare(side: Side, printed: [Clue], method: Method, spare: [Clue]) 
 
 pub fn check(side: Side, printed: [Clue]) -> Verdict {
   claim if result is :graded(graded) {
-    maker.is_puzzle(side, printed, graded.grade, graded.answer)
+    puzzles.is_puzzle(side, printed, graded.grade, graded.answer)
       and lists_spare(side, printed, graded.grade.method, graded.spare)
   }
 
@@ -96,7 +96,7 @@ fn is_spare(side: Side, printed: [Clue], used: [Clue], clue: Clue, method: Metho
 }
 
 // A puzzle that we make checks as its own grade, with its key's arrows and no spare number.
-pub proof fn own_puzzles_pass(puzzle: maker.Puzzle) {
+pub proof fn own_puzzles_pass(puzzle: Puzzle) {
   require puzzle.origin is :seed(_)
   claim check(puzzle.side, puzzle.printed) is :graded(graded)
     and graded.grade == puzzle.grade

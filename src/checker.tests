@@ -1,4 +1,5 @@
 import random
+import ./maker
 import ./model
 import ./sketch { TinySide }
 

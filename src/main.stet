@@ -4,8 +4,9 @@ import cli
 import io
 import ./board { Side }
 import ./checker
-import ./maker { Grade, Puzzle }
+import ./maker
 import ./place { Place }
+import ./puzzles { Grade, Puzzle }
 import ./report
 import ./saving
 import ./svg
@@ -128,7 +129,7 @@ fn run_checker(options: Options) -> u8 {
   Console.print(report.text(grid.side, verdict))
   :graded(graded) = verdict else return 3
   if options.name is some(name) {
-    save(make_folder(options), maker.from_typed(grid, name, graded.grade, graded.answer))
+    save(make_folder(options), puzzles.from_typed(grid, name, graded.grade, graded.answer))
   }
 
   0

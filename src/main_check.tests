@@ -2,8 +2,8 @@
 import server/scenarios { CommandResult, read_file, run_command, write_file }
 import ./board
 import ./main { Pages, edited_grid, edited_report, hard_6_2, read_pages, refusal, with_tool }
-import ./maker { Grade }
 import ./model
+import ./puzzles { Grade }
 import ./reading
 import ./sketch
 

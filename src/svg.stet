@@ -1,7 +1,7 @@
 // Draws a puzzle and its key as SVG pages.
 import markup
 import ./board { Arrow, Point }
-import ./maker { Puzzle }
+import ./puzzles { Puzzle }
 import ./solver { Evidence }
 
 // The page is the same for every size of grid, and the board is scaled to fit it.

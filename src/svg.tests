@@ -1,6 +1,7 @@
 import ./board { Side }
-import ./maker { Grade }
+import ./maker
 import ./model
+import ./puzzles { Grade }
 import ./reading
 import ./sketch { SmallSide, TinySide }
 
