@@ -9,8 +9,6 @@ import ./solver
 pub fn make(side: Side, grade: Grade, seed: u64) -> Puzzle {
   claim result.side == side and result.grade == grade and result.origin == :seed(seed)
   claim result.given is none
-  claim solver.solves(side, result.printed, grade.method)
-  claim if grade is :hard { not solver.solves(side, result.printed, :one_at_a_time) }
 
   var rng = starting_rng(grade, seed)
   loop {

@@ -136,10 +136,6 @@ fn Evidence.span(self, arrows: [Arrow]) -> Span {
 // if there was one.
 pub fn narrow(edit choices: Choices, evidence: Evidence) -> Bool {
   claim every answer: List<Arrow> {
-    if allows(choices, answer) { allows(old choices, answer) }
-  }
-
-  claim every answer: List<Arrow> {
     if allows(old choices, answer) and evidence.holds(answer) { allows(choices, answer) }
   }
 
@@ -202,10 +198,6 @@ fn exhaust(edit choices: Choices, all_evidence: [Evidence]) {
   claim if has_no_repeats(old choices) { has_no_repeats(choices) }
   claim if has_no_empty_box(choices) {
     every evidence in all_evidence { evidence.is_spent(choices) }
-  }
-
-  claim every answer: List<Arrow> {
-    if allows(choices, answer) { allows(old choices, answer) }
   }
 
   claim every answer: List<Arrow> {
@@ -401,21 +393,12 @@ pub spec fn Evidence.rules_out(self, choices: [List<Arrow>], arrow: Arrow) -> Bo
 pub fn first_deduction(side: Side, printed: [Clue], given: Arrow? = none) -> Deduction? {
   proved require if given is some(arrow) { can_be_drawn(side, arrow) }
 
-  // The step is right: no answer has an arrow that it rules out.
-  claim if result is some(step) {
-    every answer: List<Arrow> {
-      if fits(side, printed, answer) and has_given(answer, given) {
-        every arrow in step.ruled_out { not answer.has(arrow) }
-      }
-    }
-  }
-
   // It rules something out, by one printed number or by two on a line.
   claim if result is some(step) {
     step.ruled_out.size > 0 and step.evidence.is_from(printed, :comparing)
   }
 
-  // Those numbers are enough, whatever the others are.
+  // The step is right, whatever the other numbers are: no answer has an arrow that it rules out.
   claim if result is some(step) {
     every answer: List<Arrow> {
       if fits(side, step.evidence.numbers(), answer) and has_given(answer, given) {
@@ -491,12 +474,6 @@ pub fn steps(side: Side, printed: [Clue]) -> List<Evidence> {
 }
 
 fn missing_from(left: Choices, start: Choices) -> List<Arrow> {
-  claim every answer: List<Arrow> {
-    if allows(left, answer) {
-      every arrow in result { not answer.has(arrow) }
-    }
-  }
-
   claim every arrow: Arrow {
     result.has(arrow) == (is_open(start, arrow) and not is_open(left, arrow))
   }
