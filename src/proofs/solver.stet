@@ -78,7 +78,7 @@ spec fn Evidence.placed(self, choices: [List<Arrow>], at: Int, arrow: Arrow) -> 
   choices.with_item_at(at, [arrow])
 }
 
-// This lemma and the next show that the test in `narrow` is exactly `permits`.
+// This lemma and `in_reach_is_permitted` show that the test in `narrow` is exactly `permits`.
 proof fn permitted_is_in_reach(evidence: Evidence, choices: [List<Arrow>], at: Int, arrow: Arrow) {
   require evidence.permits(choices, at, arrow)
   claim evidence.is_in_reach(choices, at, arrow)
@@ -109,8 +109,12 @@ proof fn permitted_is_in_reach(evidence: Evidence, choices: [List<Arrow>], at: I
   }
 }
 
+// No List is longer than this, though a proof's own lists may be. `permits` asks for a List with an
+// arrow for each box, and the prover is slow to see that one fits unless it's told the limit.
+const max_list_size = 1 << 48
+
 proof fn in_reach_is_permitted(evidence: Evidence, choices: Choices, at: Int, arrow: Arrow) {
-  require has_no_empty_box(choices), choices.size <= 1 << 48
+  require has_no_empty_box(choices), choices.size <= max_list_size
   require evidence.is_in_reach(choices, at, arrow), choices[at].has(arrow)
   claim evidence.permits(choices, at, arrow)
 
@@ -137,7 +141,7 @@ proof fn in_reach_is_permitted(evidence: Evidence, choices: Choices, at: Int, ar
 }
 
 proof fn kept_are_permitted(evidence: Evidence, before: Choices, after: [List<Arrow>]) {
-  require before.size <= 1 << 48, after.size == before.size
+  require before.size <= max_list_size, after.size == before.size
   require every at, open in before {
     after[at] == open.filter(arrow => evidence.is_in_reach(before, at, arrow))
   }
@@ -185,7 +189,7 @@ proof fn finished_numbers_show_nothing(
   printed: [Clue],
   unfinished: [Clue],
 ) {
-  require is_within(after, before), has_no_empty_box(after), after.size <= 1 << 48
+  require is_within(after, before), has_no_empty_box(after)
   require is_stuck(before, printed, :one_at_a_time), is_stuck(after, unfinished, :comparing)
   require every clue in printed { unfinished.has(clue) or Evidence.one(clue).is_fixed(before) }
   claim is_stuck(after, printed, :comparing)
