@@ -2,6 +2,7 @@
 import ./balance
 import ./board { Arrow }
 import ./clues { Clue, is_exact }
+import ./narrowing
 import ./reasoning { Choices, allows, has_no_empty_box, is_within }
 import ./solver
 
@@ -105,7 +106,7 @@ fn follow(edit choices: Choices, printed: [Clue], edit looks_left: Size?) -> End
         looks_left = left - 1
       }
 
-      if solver.narrow(edit choices, :one(clue)) {
+      if narrowing.narrow(edit choices, :one(clue)) {
         if choices.any(open => open.is_empty()) { return :contradiction(at) }
         progressed = true
       }
@@ -127,7 +128,7 @@ fn box_to_guess(choices: Choices, printed: [Clue], blame: [F64]) -> Size? {
     if open.size == 1 { continue }
     var total = 0.0
     for number, clue in printed {
-      if solver.is_in_doubt(open, clue) { total += blame[number] }
+      if narrowing.is_in_doubt(open, clue) { total += blame[number] }
     }
 
     score = total / F64(open.size)

@@ -1,8 +1,9 @@
 // Draws a puzzle and its key as SVG pages.
 import markup
 import ./board { Arrow, Point }
+import ./narrowing { Evidence }
 import ./puzzles { Puzzle }
-import ./solver { Evidence }
+import ./solver
 
 // The page is the same for every size of grid, and the board is scaled to fit it.
 const page_width = 640
