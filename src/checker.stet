@@ -1,6 +1,7 @@
 // Judges a typed grid: how many answers it has, and how hard it is.
 import ./board { Arrow, Side }
 import ./clues { Clue, fits }
+import ./explainer
 import ./puzzles { Grade, Puzzle }
 import ./reasoning { Method, gets_stuck, is_needed }
 import ./search
@@ -77,7 +78,7 @@ fn assess(side: Side, printed: [Clue], grade: Grade, take answer: List<Arrow>) -
   claim result.grade == grade and result.answer == old answer
   claim lists_spare(side, printed, grade.method, result.spare)
 
-  steps = solver.steps(side, printed)
+  steps = explainer.steps(side, printed)
   comparisons = steps.count(evidence => evidence is :pair(_, _))
   used = printed.filter(clue => steps.any(evidence => evidence.numbers().has(clue)))
   spare = printed.filter(clue => is_spare(side, printed, used, clue, grade.method))

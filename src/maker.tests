@@ -1,3 +1,4 @@
+import ./explainer
 import ./model
 import ./sketch { SmallSide }
 
@@ -116,7 +117,7 @@ test "a seed still gives the puzzle that it used to" {
 test "hard puzzles open in different ways" {
   var zeros = 0, comparisons = 0
   for seed in 0..20 {
-    first = solver.first_deduction(5, make(5, :hard, u64(seed)).printed) else panic("stuck")
+    first = explainer.first_deduction(5, make(5, :hard, u64(seed)).printed) else panic("stuck")
     match first.evidence {
       :one(clue) => zeros += Int(clue.count == 0)
       :pair(_, _) => comparisons += 1

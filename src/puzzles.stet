@@ -1,6 +1,7 @@
 // A finished puzzle, whether we made it or somebody typed it, and the rules that every one keeps.
 import ./board { Arrow, Side }
 import ./clues { Clue, fits, is_unambiguous }
+import ./explainer
 import ./place { Place }
 import ./reasoning { Method, gets_stuck, is_needed, stays_hard }
 import ./solver
@@ -105,5 +106,5 @@ pub fn from_typed(grid: Grid, name: Name, grade: Grade, answer: List<Arrow>) -> 
 
 // So the key always has something to highlight.
 pub proof fn has_first_deduction(puzzle: Puzzle) {
-  claim solver.first_deduction(puzzle.side, puzzle.printed, puzzle.given_arrow()) is not none
+  claim explainer.first_deduction(puzzle.side, puzzle.printed, puzzle.given_arrow()) is not none
 }

@@ -2,7 +2,7 @@
 // only when some evidence shows that no answer has it.
 import ./board { Arrow, Side }
 import ./clues { Clue, fits, is_exact }
-import ./narrowing { Evidence, exhaust, has_no_repeats, narrow, pairs, singles }
+import ./narrowing { Evidence, exhaust, has_no_repeats, pairs, singles }
 import ./reasoning { Choices, Method, allows, completes, has_no_empty_box, is_stuck, is_within }
 
 part proofs/solver
@@ -148,99 +148,4 @@ pub fn is_easy_with(side: Side, printed: [Clue], given: Arrow) -> Bool {
   prove if has_no_empty_box(choices) { is_stuck(choices, printed, :one_at_a_time) }
   prove if has_no_empty_box(choices) and not is_settled(choices) { reasoning.is_undecided(choices) }
   is_settled(choices)
-}
-
-pub data Deduction { evidence: Evidence, ruled_out: List<Arrow> }
-
-// Returns the solver's first step on a border that's empty but for the given arrow, or none if it
-// can't begin.
-pub fn first_deduction(side: Side, printed: [Clue], given: Arrow? = none) -> Deduction? {
-  proved require if given is some(arrow) { can_be_drawn(side, arrow) }
-
-  // It rules something out, by one printed number or by two on a line.
-  claim if result is some(step) {
-    step.ruled_out.size > 0 and step.evidence.is_from(printed, :comparing)
-  }
-
-  // The step is right, whatever the other numbers are: no answer has an arrow that it rules out.
-  claim if result is some(step) {
-    every answer: List<Arrow> {
-      if fits(side, step.evidence.numbers(), answer) and has_given(answer, given) {
-        every arrow in step.ruled_out { not answer.has(arrow) }
-      }
-    }
-  }
-
-  // It lists all that they rule out, and nothing else.
-  claim if result is some(step) {
-    every arrow: Arrow {
-      step.ruled_out.has(arrow) == step.evidence.rules_out(opening(side, given), arrow)
-    }
-  }
-
-  // It comes from the first number that shows anything, and from a pair only if there's none.
-  claim match result?.evidence {
-    some(:one(clue)) => any at, own in printed {
-      own == clue and is_stuck(opening(side, given), printed[..at], :one_at_a_time)
-    }
-    some(:pair(_, _)) => is_stuck(opening(side, given), printed, :one_at_a_time)
-    none => is_stuck(opening(side, given), printed, :comparing)
-  }
-
-  start = opening(side, given)
-  all_evidence = singles(printed) + pairs(printed)
-  var left = copy start
-  if take_step(edit left, all_evidence) is some(at) {
-    evidence = all_evidence[at]
-    ruled_out = missing_from(left, start)
-    proof missing_are_ruled_out(side, evidence, start, left, ruled_out)
-    proof spent_singles_are_stuck(start, printed[..min(at, printed.size)])
-    return Deduction { evidence, ruled_out }
-  }
-
-  proof narrowing.spent_is_stuck(start, printed, all_evidence)
-  none
-}
-
-// Uses the first evidence that rules anything out, and returns its position.
-fn take_step(edit choices: Choices, all_evidence: [Evidence]) -> Size? {
-  claim (result is none) == (choices == old choices)
-  claim if result is some(at) {
-    at < all_evidence.size
-      and choices.size == (old choices).size
-      and every box, open in old choices {
-        choices[box] == open.filter(arrow => all_evidence[at].is_in_reach(old choices, box, arrow))
-      }
-  }
-
-  claim if has_no_empty_box(old choices) {
-    every earlier in all_evidence[..(result else all_evidence.size)] {
-      earlier.is_spent(old choices)
-    }
-  }
-
-  for at, evidence in all_evidence {
-    if narrow(edit choices, evidence) { return at }
-  }
-
-  none
-}
-
-// Returns the evidence for each step, when they're all chosen as the first deduction is.
-pub fn steps(side: Side, printed: [Clue]) -> List<Evidence> {
-  all_evidence = singles(printed) + pairs(printed)
-  var choices = all_choices(side), taken = List<Evidence>()
-  while not is_settled(choices) and take_step(edit choices, all_evidence) is some(at) {
-    taken.push(all_evidence[at])
-  }
-
-  taken
-}
-
-fn missing_from(left: Choices, start: Choices) -> List<Arrow> {
-  claim every arrow: Arrow {
-    result.has(arrow) == (is_open(start, arrow) and not is_open(left, arrow))
-  }
-
-  start.flat_map(arrows => arrows).filter(arrow => not left.any(kept => kept.has(arrow)))
 }

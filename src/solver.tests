@@ -1,4 +1,5 @@
 import ./board { Direction, Point }
+import ./explainer
 import ./maker
 import ./model
 import ./sketch { SmallSide, TinySide }
@@ -67,47 +68,20 @@ test "a grid that the solver finishes has one answer by trial and error" (seed: 
   if solves(3, printed, :comparing) { expect model.count_answers(3, printed) == 1 }
 }
 
-test "the first deduction uses one number if it can, and the first in reading order" {
-  step = first_deduction(5, sketch.numbers(".3.../...../.7..1/..0../...0.")) else panic("stuck")
-  expect step.evidence.numbers() == sketch.numbers("///..0")
-  expect step.ruled_out.size == 8
-  expect step.ruled_out.all(arrow => arrow.points_through(Point { row: 3, column: 2 }))
-}
-
-test "the first deduction compares two numbers if no single one helps" {
-  step = first_deduction(5, sketch.numbers(".3.../...../.7..1")) else panic("stuck")
-  expect step.evidence.numbers() == sketch.numbers("//.7..1")
-  expect step.ruled_out.has(Arrow { box: Point { row: -1, column: 4 }, direction: :south })
-}
-
-test "numbers that show nothing give no first deduction" {
-  expect first_deduction(5, sketch.numbers(".3.../...../.4..3")) is none
-}
-
 test "the solver stops only when no number or pair shows any more" (side: SmallSide, seed: u32) {
   printed = sketch.exact_numbers(side, seed)
   var left = deduce(side, printed, :comparing)
-  for evidence in singles(printed) + pairs(printed) { expect not narrow(edit left, evidence) }
-}
-
-test "each step uses the numbers that the model's does" (side: TinySide, seed: u32) {
-  set_time_limit(120s)
-  for printed in [sketch.exact_numbers(side, seed), maker.make(side, :hard, seed).printed] {
-    expect steps(side, printed).map(evidence => evidence.numbers()) == model.steps(side, printed)
+  for evidence in singles(printed) + pairs(printed) {
+    expect not narrowing.narrow(edit left, evidence)
   }
-}
-
-test "the first step is the first deduction" (side: SmallSide, seed: u32) {
-  printed = sketch.exact_numbers(side, seed)
-  expect steps(side, printed).first() == first_deduction(side, printed)?.evidence
 }
 
 test "a given arrow can use up a 1, which shows nothing without it" {
   printed = sketch.numbers("...../...../..1..")
   given = Arrow { box: Point { row: -1, column: 2 }, direction: :south }
-  expect first_deduction(5, printed) is none
+  expect explainer.first_deduction(5, printed) is none
 
-  step = first_deduction(5, printed, given) else panic("stuck")
+  step = explainer.first_deduction(5, printed, given) else panic("stuck")
   expect step.ruled_out.size == 3 and not step.ruled_out.has(given)
   expect step.ruled_out.all(arrow => arrow.points_through(Point { row: 2, column: 2 }))
 }
@@ -120,7 +94,7 @@ test "from a given arrow, the solver begins and ends as the model does" (
   set_time_limit(120s)
   puzzle = maker.make(side, :hard, seed)
   given = puzzle.answer[box % (4 * side)]
-  first = first_deduction(side, puzzle.printed, given) else panic("stuck")
+  first = explainer.first_deduction(side, puzzle.printed, given) else panic("stuck")
   expect first.evidence.numbers() == model.steps(side, puzzle.printed, given)[0]
   expect is_easy_with(side, puzzle.printed, given)
     == model.finishes(:one_at_a_time, side, puzzle.printed, given)

@@ -1,9 +1,9 @@
 // Draws a puzzle and its key as SVG pages.
 import markup
 import ./board { Arrow, Point }
+import ./explainer
 import ./narrowing { Evidence }
 import ./puzzles { Puzzle }
-import ./solver
 
 // The page is the same for every size of grid, and the board is scaled to fit it.
 const page_width = 640
@@ -39,7 +39,7 @@ pub fn puzzle_page(puzzle: Puzzle) -> Text {
 }
 
 pub fn key_page(puzzle: Puzzle) -> Text {
-  first = solver.first_deduction(puzzle.side, puzzle.printed, puzzle.given_arrow())
+  first = explainer.first_deduction(puzzle.side, puzzle.printed, puzzle.given_arrow())
     else panic("the solver finished this puzzle, so it made a first deduction")
   layers = [
     boxes(puzzle),

@@ -163,7 +163,7 @@ test "the key circles, crosses and describes the whole of the first deduction" (
 ) {
   puzzle = maker.make(side, grade, seed)
   key = key_page(puzzle)
-  first = solver.first_deduction(side, puzzle.printed) else panic("stuck")
+  first = explainer.first_deduction(side, puzzle.printed) else panic("stuck")
   circled = first.evidence.numbers()
   expect reading.highlighted(key) == circled.map(clue => clue.square)
   expect Set.of(reading.crosses(key)) == model.aims(first.ruled_out)
