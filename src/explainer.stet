@@ -1,6 +1,7 @@
 // Takes the solver's deductions one at a time, in the order that a reader is shown them.
 import ./board { Arrow, Side }
 import ./clues { Clue, fits }
+import ./given_arrow { can_be_drawn, has_given, opening }
 import ./narrowing { Evidence, pairs, singles }
 import ./reasoning { Choices, has_no_empty_box, is_stuck }
 import ./solver
@@ -12,7 +13,7 @@ pub data Deduction { evidence: Evidence, ruled_out: List<Arrow> }
 // Returns the solver's first step on a border that's empty but for the given arrow, or none if it
 // can't begin.
 pub fn first_deduction(side: Side, printed: [Clue], given: Arrow? = none) -> Deduction? {
-  proved require if given is some(arrow) { solver.can_be_drawn(side, arrow) }
+  proved require if given is some(arrow) { can_be_drawn(side, arrow) }
 
   // It rules something out, by one printed number or by two on a line.
   claim if result is some(step) {
@@ -22,7 +23,7 @@ pub fn first_deduction(side: Side, printed: [Clue], given: Arrow? = none) -> Ded
   // The step is right, whatever the other numbers are: no answer has an arrow that it rules out.
   claim if result is some(step) {
     every answer: List<Arrow> {
-      if fits(side, step.evidence.numbers(), answer) and solver.has_given(answer, given) {
+      if fits(side, step.evidence.numbers(), answer) and has_given(answer, given) {
         every arrow in step.ruled_out { not answer.has(arrow) }
       }
     }
@@ -31,20 +32,20 @@ pub fn first_deduction(side: Side, printed: [Clue], given: Arrow? = none) -> Ded
   // It lists all that they rule out, and nothing else.
   claim if result is some(step) {
     every arrow: Arrow {
-      step.ruled_out.has(arrow) == step.evidence.rules_out(solver.opening(side, given), arrow)
+      step.ruled_out.has(arrow) == step.evidence.rules_out(opening(side, given), arrow)
     }
   }
 
   // It comes from the first number that shows anything, and from a pair only if there's none.
   claim match result?.evidence {
     some(:one(clue)) => any at, own in printed {
-      own == clue and is_stuck(solver.opening(side, given), printed[..at], :one_at_a_time)
+      own == clue and is_stuck(opening(side, given), printed[..at], :one_at_a_time)
     }
-    some(:pair(_, _)) => is_stuck(solver.opening(side, given), printed, :one_at_a_time)
-    none => is_stuck(solver.opening(side, given), printed, :comparing)
+    some(:pair(_, _)) => is_stuck(opening(side, given), printed, :one_at_a_time)
+    none => is_stuck(opening(side, given), printed, :comparing)
   }
 
-  start = solver.opening(side, given)
+  start = opening(side, given)
   all_evidence = singles(printed) + pairs(printed)
   var left = copy start
   if take_step(edit left, all_evidence) is some(at) {

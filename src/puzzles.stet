@@ -2,9 +2,9 @@
 import ./board { Arrow, Side }
 import ./clues { Clue, fits, is_unambiguous }
 import ./explainer
+import ./given_arrow
 import ./place { Place }
 import ./reasoning { Method, gets_stuck, is_needed, stays_hard }
-import ./solver
 import ./typed { Grid, Name }
 
 pub table Grade | method: Method {
@@ -68,7 +68,7 @@ pub fn Puzzle.with_given(self, box: Place) -> Puzzle? {
   }
 
   arrow = @answer[box.position(@side)]
-  if @grade is :hard and solver.is_easy_with(@side, @printed, arrow) { return none }
+  if @grade is :hard and given_arrow.is_easy_with(@side, @printed, arrow) { return none }
   Puzzle { ..self, given: box }
 }
 
