@@ -7,15 +7,6 @@ import ./reasoning { Method, gets_stuck, is_needed }
 import ./search
 import ./solver
 
-// Up to this size, the search always runs to its end.
-const max_decided_side = 8
-
-// README.md gives this limit. It has to be used up well within a minute on a grid of 30.
-const max_looks = 10_000_000
-
-// Nearly every small grid is decided well within this, and sooner than by the search with no limit.
-const quick_looks = 500_000
-
 pub data Graded { grade: Grade, answer: List<Arrow>, comparisons: Size, spare: List<Clue> }
 
 pub type Verdict =
@@ -62,10 +53,7 @@ pub fn check(side: Side, printed: [Clue]) -> Verdict {
 
   if compared.any(open => open.is_empty()) { return :no_answer }
 
-  is_small = side <= max_decided_side
-  var outcome = search.run(printed, compared, if is_small { quick_looks } else { max_looks })
-  if is_small and outcome is :gave_up { outcome = search.run(printed, compared, none) }
-  match outcome {
+  match search.find_answers(side, printed, compared) {
     :one(answer) => :needs_guessing(answer)
     :several(first, second) => :several_answers(first, second)
     :no_answer => :no_answer

@@ -1,10 +1,19 @@
 // Finds a grid's answers by trial and error, from where the solver got stuck.
 import ./balance
-import ./board { Arrow }
+import ./board { Arrow, Side }
 import ./clues { Clue, is_exact }
 import ./narrowing
 import ./reasoning { Choices, allows, has_no_empty_box, is_within }
 import ./solver
+
+// Up to this size, the search always runs to its end.
+const max_decided_side = 8
+
+// README.md gives this limit. It has to be used up well within a minute on a grid of 30.
+const max_looks = 10_000_000
+
+// Nearly every small grid is decided well within this, and sooner than by the balanced search.
+const quick_looks = 500_000
 
 pub type Outcome = no_answer | one(List<Arrow>) | several(List<Arrow>, List<Arrow>) | gave_up
 
@@ -13,25 +22,63 @@ pub spec fn is_answer(choices: [List<Arrow>], printed: [Clue], arrows: [Arrow]) 
   allows(choices, arrows) and every clue in printed { is_exact(clue, arrows) }
 }
 
-// Stops at the second answer. It gives up once it has looked at a number `max_looks` times, which
-// doesn't depend on the machine as a time limit would. With no limit, it tests all the numbers at
-// once before each guess. That spares it the long dead ends, but only a small grid can afford it.
-pub fn run(printed: [Clue], start: Choices, max_looks: Size?) -> Outcome {
-  proved require start.size > 0 and has_no_empty_box(start)
-  claim match result {
+// Whether this is right about the answers that are still open.
+pub spec fn Outcome.is_right(self, start: [List<Arrow>], printed: [Clue]) -> Bool {
+  match self {
     :no_answer => every arrows: List<Arrow> { not is_answer(start, printed, arrows) }
     :one(answer) => every arrows: List<Arrow> {
       is_answer(start, printed, arrows) == (arrows == answer)
     }
     :several(first, second) =>
       first != second and is_answer(start, printed, first) and is_answer(start, printed, second)
-    :gave_up => max_looks is not none
+    :gave_up => true
   }
+}
 
-  var pending: List<Choices> = [start], found: List<Arrow>? = none, looks_left = max_looks
+// A large grid gets one limited search. A small one gets a short one, and then a balanced one.
+pub fn find_answers(side: Side, printed: [Clue], start: Choices) -> Outcome {
+  proved require start.size > 0 and has_no_empty_box(start)
+  claim result.is_right(start, printed)
+  claim if result is :gave_up { side > max_decided_side }
+
+  if side > max_decided_side { return run(printed, start, :limited(max_looks)) }
+  quick = run(printed, start, :limited(quick_looks))
+  if quick is :gave_up { run(printed, start, :balanced) } else { quick }
+}
+
+type Strategy =
+  // Gives up once it has looked at a number this many times, which doesn't depend on the machine as
+  // a time limit would.
+  | limited(looks: Size)
+  // Tests all the numbers at once before each guess. That spares it the long dead ends, so it needs
+  // no limit, but only a small grid can afford it.
+  | balanced
+
+fn Strategy.look_limit(self) -> Size? {
+  match self {
+    :limited(looks) => looks
+    :balanced => none
+  }
+}
+
+fn Strategy.is_worth_guessing(self, choices: Choices, printed: [Clue]) -> Bool {
+  match self {
+    :limited(_) => true
+    :balanced => balance.is_possible(choices, printed)
+  }
+}
+
+// Stops at the second answer.
+fn run(printed: [Clue], start: Choices, strategy: Strategy) -> Outcome {
+  proved require start.size > 0 and has_no_empty_box(start)
+  claim result.is_right(start, printed)
+  claim if result is :gave_up { strategy is :limited(_) }
+
+  var pending: List<Choices> = [start], found: List<Arrow>? = none
+  var looks_left = strategy.look_limit()
   var blame = List.filled(printed.size, 1.0)
   loop {
-    invariant blame.size == printed.size and (looks_left is none) == (max_looks is none)
+    invariant blame.size == printed.size and (looks_left is none) == (strategy is :balanced)
     invariant every branch in pending { is_within(branch, start) and has_no_empty_box(branch) }
     invariant if found is some(answer) { is_answer(start, printed, answer) }
 
@@ -47,9 +94,7 @@ pub fn run(printed: [Clue], start: Choices, max_looks: Size?) -> Outcome {
       :out_of_looks => return :gave_up
       :contradiction(at) => blame[at] += 1.0
       :stuck => if box_to_guess(choices, printed, blame) is some(at) {
-        if max_looks is not none or balance.is_possible(choices, printed) {
-          pending.append(guesses(choices, at))
-        }
+        if strategy.is_worth_guessing(choices, printed) { pending.append(guesses(choices, at)) }
       } else {
         answer = solver.settled_arrows(choices)
         proof reasoning.last_arrows_are_exact(choices, printed, answer)

@@ -1,16 +1,14 @@
-import ./board { Side }
 import ./model
 import ./sketch { TinySide }
 
-fn from_empty_border(side: Side, printed: [Clue], max_looks: Size? = none) -> Outcome {
-  run(printed, solver.all_choices(side), max_looks)
+fn from_empty_border(side: Side, printed: [Clue], strategy: Strategy = :balanced) -> Outcome {
+  run(printed, solver.all_choices(side), strategy)
 }
 
 test "the search finds no answer, one or several, as the model does" (side: TinySide, seed: u64) {
   printed = sketch.careless_numbers(side, seed)
   expected = model.count_answers(side, printed, up_to: 2)
-  max_looks: Size? = if each(true, false) { 10_000_000 } else { none }
-  match from_empty_border(side, printed, max_looks) {
+  match from_empty_border(side, printed, each(Strategy.limited(max_looks), Strategy.balanced)) {
     :no_answer => expect expected == 0
     :one(answer) => expect expected == 1 and model.is_answer(side, printed, answer)
     :several(first, second) => {
@@ -33,6 +31,6 @@ test "a limit makes the search give up, and never changes what it finds" {
   printed = sketch.numbers(each("3.03/..../2.15/3.5.", "3.03/..2./2.15/3.5.", "4.26/1/.2/22"))
   full = from_empty_border(4, printed)
   var limit: Size = 0
-  while from_empty_border(4, printed, limit) is :gave_up { limit += 1 }
-  expect limit > 0 and from_empty_border(4, printed, limit) == full
+  while from_empty_border(4, printed, :limited(limit)) is :gave_up { limit += 1 }
+  expect limit > 0 and from_empty_border(4, printed, :limited(limit)) == full
 }
