@@ -57,19 +57,10 @@ fn make_folder(options: Options) -> Path {
 }
 
 fn save(folder: Path, puzzle: Puzzle) {
-  var stem: Text = match puzzle.origin {
-    :seed(seed) => "arrows-{puzzle.side}-{puzzle.grade.name}-{seed}"
-    :name(name) => "arrows-{name}"
-  }
-
-  if puzzle.given is some(box) { stem.add("-{box}") }
-
-  saving.save_pair(folder, stem, svg.puzzle_page(puzzle), svg.key_page(puzzle))
-  if puzzle.given is some(box) and puzzle.given_arrow() is some(arrow) {
-    Console.print("{box}: {report.compass(arrow.direction)}")
-  }
-
-  Console.print("{stem}.svg\n{stem}-key.svg")
+  names = saving.file_names(puzzle)
+  saving.save_pair(folder, names, svg.puzzle_page(puzzle), svg.key_page(puzzle))
+  if report.given_line(puzzle) is some(line) { Console.print(line) }
+  Console.print("{names.puzzle}\n{names.key}")
 }
 
 // Returns none if the box would make the chosen seed's hard puzzle easy. A random seed is drawn

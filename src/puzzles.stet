@@ -45,14 +45,20 @@ pub type Puzzle {
       and if @grade is :hard { stays_hard(@side, @printed, @answer[box.position(@side)]) }
   }
 
+pub fn Puzzle.arrow_in(self, box: Place) -> Arrow {
+  proved require box.is_on(@side)
+  claim @answer.has(result) and box.is_name_of(@side, result.box)
+
+  @answer[box.position(@side)]
+}
+
 pub fn Puzzle.given_arrow(self) -> Arrow? {
   claim (result is none) == (@given is none)
   claim if @given is some(box) and result is some(arrow) {
     @answer.has(arrow) and box.is_name_of(@side, arrow.box)
   }
 
-  box = try @given
-  @answer[box.position(@side)]
+  @arrow_in(try @given)
 }
 
 // Returns none if that box's arrow would make a hard grid easy.
@@ -67,8 +73,7 @@ pub fn Puzzle.with_given(self, box: Place) -> Puzzle? {
       and helped.answer == @answer
   }
 
-  arrow = @answer[box.position(@side)]
-  if @grade is :hard and given_arrow.is_easy_with(@side, @printed, arrow) { return none }
+  if @grade is :hard and given_arrow.is_easy_with(@side, @printed, @arrow_in(box)) { return none }
   Puzzle { ..self, given: box }
 }
 

@@ -1,9 +1,10 @@
-// Words a verdict, as --check prints it.
+// Words what the command prints about a grid: its verdict, or its given arrow.
 import ./board { Arrow, Direction, Side }
 import ./checker { Verdict }
 import ./clues { Clue }
+import ./puzzles { Puzzle }
 
-pub table compass(direction: Direction) -> Str {
+table compass(direction: Direction) -> Str {
   :north      => "N"
   :north_east => "NE"
   :east       => "E"
@@ -12,6 +13,12 @@ pub table compass(direction: Direction) -> Str {
   :south_west => "SW"
   :west       => "W"
   :north_west => "NW"
+}
+
+// Returns a line such as "top3: SE", if the puzzle has a given arrow.
+pub fn given_line(puzzle: Puzzle) -> Text? {
+  box = try puzzle.given
+  "{box}: {compass(puzzle.arrow_in(box).direction)}"
 }
 
 pub fn text(side: Side, verdict: Verdict) -> Text {

@@ -1,12 +1,26 @@
 // Saves a puzzle's page and its key, so that the page is never there with another grid's key.
 import io
+import ./puzzles { Puzzle }
 
-// Saves STEM.svg and STEM-key.svg. If that fails or is killed, it may leave a key alone.
-pub fn save_pair(folder: Path, stem: Str, puzzle_page: Str, key_page: Str) {
+pub data FileNames { puzzle: Text, key: Text, lock: Text }
+
+// The limits in package.stet have to allow each of these.
+pub fn file_names(puzzle: Puzzle) -> FileNames {
+  var stem: Text = match puzzle.origin {
+    :seed(seed) => "arrows-{puzzle.side}-{puzzle.grade.name}-{seed}"
+    :name(name) => "arrows-{name}"
+  }
+
+  if puzzle.given is some(box) { stem.add("-{box}") }
+  FileNames { puzzle: "{stem}.svg", key: "{stem}-key.svg", lock: ".{stem}.lock" }
+}
+
+// If this fails or is killed, it may leave a key alone.
+pub fn save_pair(folder: Path, names: FileNames, puzzle_page: Str, key_page: Str) {
   // The folder itself can't be locked, since package.stet doesn't list all of the current one.
-  lock_path: Path = "{folder}/.{stem}.lock"
+  lock_path: Path = "{folder}/{names.lock}"
   _lock = take_turn(lock_path)
-  replace_pair("{folder}/{stem}.svg", puzzle_page, "{folder}/{stem}-key.svg", key_page) catch e {
+  replace_pair("{folder}/{names.puzzle}", puzzle_page, "{folder}/{names.key}", key_page) catch e {
     io.remove(lock_path, durable: false)
     fail e
   }
