@@ -117,7 +117,7 @@ fn run_checker(options: Options) -> u8 {
 
   grid = typed.parse(io.read_stdin()) catch e { return io.report(2, "arrows: {e}") }
   verdict = checker.check(grid.side, grid.printed)
-  Console.print(report.text(grid.side, verdict))
+  Console.print(report.text(verdict))
   :graded(graded) = verdict else return 3
   if options.name is some(name) {
     save(make_folder(options), puzzles.from_typed(grid, name, graded.grade, graded.answer))

@@ -1,8 +1,14 @@
 // Names a border box as a person does, such as top3.
-import ./board { Point, Side }
+import ./board { Arrow, Point, Side }
 
 // In the order of `board.boxes`.
-type Edge = top | bottom | left | right
+pub type Edge = top | bottom | left | right
+
+// Returns this edge's quarter of an answer, in the order that its boxes count.
+pub fn Edge.arrows_in(self, answer: [Arrow]) -> [Arrow] {
+  side = answer.size / 4
+  answer[Int(self) * side..][..side]
+}
 
 // Boxes count from left to right, or from top to bottom.
 type Number = Int where 1 <= it <= board.max_side

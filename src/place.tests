@@ -11,6 +11,14 @@ test "boxes count from left to right, or from top to bottom" {
   expect box_named(6, "top7") is none
 }
 
+test "an edge's arrows are those of its own boxes, in the order that they count" (side: Side) {
+  answer = board.boxes(side).map(box => Arrow { box, direction: :north })
+  for edge in Edge.all {
+    expect edge.arrows_in(answer).map(arrow => arrow.box)
+      == List.filled_by(side, at => box_named(side, "{edge.name}{at + 1}") else panic("not a box"))
+  }
+}
+
 test "a name reads back as it was written" (place: Place) { expect Place.read("{place}") == place }
 
 test "a box has just one name" {

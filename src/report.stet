@@ -1,7 +1,8 @@
 // Words what the command prints about a grid: its verdict, or its given arrow.
-import ./board { Arrow, Direction, Side }
+import ./board { Arrow, Direction }
 import ./checker { Verdict }
 import ./clues { Clue }
+import ./place { Edge }
 import ./puzzles { Puzzle }
 
 table compass(direction: Direction) -> Str {
@@ -21,17 +22,17 @@ pub fn given_line(puzzle: Puzzle) -> Text? {
   "{box}: {compass(puzzle.arrow_in(box).direction)}"
 }
 
-pub fn text(side: Side, verdict: Verdict) -> Text {
+pub fn text(verdict: Verdict) -> Text {
   lines: List<Text> = match verdict {
     :graded(graded) => [
       graded.grade.name,
-      answer_text(side, graded.answer),
+      answer_text(graded.answer),
       "comparisons: {graded.comparisons}",
       "spare: {places(graded.spare)}",
     ]
-    :needs_guessing(answer) => ["needs guessing", answer_text(side, answer)]
+    :needs_guessing(answer) => ["needs guessing", answer_text(answer)]
     :several_answers(first, second) => {
-      both = [answer_text(side, first), answer_text(side, second)].sorted()
+      both = [answer_text(first), answer_text(second)].sorted()
       ["several answers", both.join("\n")]
     }
     :no_answer => ["no answer"]
@@ -41,19 +42,11 @@ pub fn text(side: Side, verdict: Verdict) -> Text {
   lines.join("\n")
 }
 
-fn answer_text(side: Side, answer: [Arrow]) -> Text {
-  edges = [
-    edge("top", answer.filter(arrow => arrow.box.row == -1)),
-    edge("bottom", answer.filter(arrow => arrow.box.row == side)),
-    edge("left", answer.filter(arrow => arrow.box.column == -1)),
-    edge("right", answer.filter(arrow => arrow.box.column == side)),
-  ]
-  edges.join("\n")
+fn answer_text(answer: [Arrow]) -> Text {
+  Edge.all.map(edge => "{edge.name}: {directions(edge.arrows_in(answer))}").join("\n")
 }
 
-fn edge(title: Str, arrows: [Arrow]) -> Text {
-  "{title}: {arrows.map(arrow => compass(arrow.direction)).join(" ")}"
-}
+fn directions(arrows: [Arrow]) -> Text { arrows.map(arrow => compass(arrow.direction)).join(" ") }
 
 fn places(numbers: [Clue]) -> Text {
   if numbers.is_empty() { return "none" }

@@ -5,11 +5,11 @@ test "of several answers, the one whose text sorts earlier comes first" {
   earlier = sketch.arrows(2, "↓↓ ↗↖ ↘↗ ↙↖")
   later = sketch.arrows(2, "↓↙ ↑↑ →→ ←←")
   verdict = each(Verdict.several_answers(earlier, later), Verdict.several_answers(later, earlier))
-  expect text(2, verdict).lines() == [
+  expect text(verdict).lines() == [
     "several answers",
     "top: S S", "bottom: NE NW", "left: SE NE", "right: SW NW",
     "top: S SW", "bottom: N N", "left: E E", "right: W W",
   ]
 }
 
-test "nothing follows an undecided verdict" { expect text(9, :undecided) == "undecided" }
+test "nothing follows an undecided verdict" { expect text(:undecided) == "undecided" }
