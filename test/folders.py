@@ -3,10 +3,13 @@
 # says that the name leads, and nowhere else. The limits in package.stet have to allow each of them.
 import itertools
 import os
+import pathlib
 import subprocess
 import tempfile
 
-PAGES = ["arrows-2-easy-1.svg", "arrows-2-easy-1-key.svg"]
+COMMAND = [os.environ["PROGRAM"], "--size", "2", "--grade", "easy", "--seed", "1"]
+subprocess.run(COMMAND, check=True, capture_output=True)
+PAGES = {name: pathlib.Path(name).read_bytes() for name in ["arrows-2-easy-1.svg", "arrows-2-easy-1-key.svg"]}
 
 # The program runs in `desk`. Each link is given with its target.
 FOLDERS = ["desk", "desk/plain", "disk"]
@@ -33,12 +36,13 @@ def saves_in(out):
             os.symlink(target.format(top=top), f"{top}/{link}")
 
         option = ["--out", out.format(top=top)] if out else []
-        command = [os.environ["PROGRAM"], "--size", "2", "--grade", "easy", "--seed", "1", *option]
-        run = subprocess.run(command, cwd=f"{top}/desk", capture_output=True, text=True)
+        run = subprocess.run(COMMAND + option, cwd=f"{top}/desk", capture_output=True, text=True)
 
         meant = os.path.realpath(os.path.join(top, "desk", out.format(top=top)))
-        saved = {f"{folder}/{name}" for folder, _, names in os.walk(top) for name in names}
-        return (run.returncode, run.stderr, saved) == (0, "", {f"{meant}/{page}" for page in PAGES})
+        files = [pathlib.Path(folder, name) for folder, _, names in os.walk(top) for name in names]
+        saved = {file: file.read_bytes() for file in files}
+        expected = {pathlib.Path(meant, name): page for name, page in PAGES.items()}
+        return (run.returncode, run.stderr, saved) == (0, "", expected)
 
 
 names = [""] + ["".join(parts) for parts in itertools.product(STARTS, PLACES, ENDINGS)]

@@ -16,6 +16,7 @@ DIGESTS = {
     (3, "hard", 18446744073709551615): "d81e044c10d3c2ba",
     (4, "hard", 1): "8dee2d79646da14d",
     (5, "hard", 999999999): "7c374414deccff7a",
+    (6, "hard", 1): "45399ca374b22004",
     (6, "hard", 2): "982283840372dcd1",
     (7, "hard", 1): "43f95144fb4fa1e4",
     (8, "hard", 42): "92278f91783ca1bd",
