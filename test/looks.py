@@ -13,8 +13,8 @@ import subprocess
 import sys
 import xml.etree.ElementTree as xml
 
-SIDE = 6
-SEED = 0  # Its key compares two numbers on a diagonal, which takes the longest caption.
+from pages import cell, group, make, placing
+
 PAGE_MARGIN = 10
 
 # Out of 255 shades of gray, how far a shape has to differ from what's under it.
@@ -74,13 +74,13 @@ def measure(browser, page, shapes):
 # Returns the column and the row that the other tests read a mark as being in.
 def cell_of(mark):
     place = mark.get("transform") or f"{mark.get('x') or mark.get('cx')} {mark.get('y') or mark.get('cy')}"
-    return [int(coordinate) // 100 for coordinate in re.findall(r"\d+", place)[:2]]
+    return [cell(coordinate) for coordinate in re.findall(r"\d+", place)[:2]]
 
 
-def check(browser, page):
-    board = page.find(".//*[@id='boxes']/..")
-    left, top, scale = map(float, re.findall(r"[\d.]+", board.get("transform")))
-    cell = 100 * scale
+# Returns the names of the layers that it checked.
+def check_shapes(browser, page):
+    left, top, scale = placing(page)
+    pitch = 100 * scale
     width, height = int(page.get("width")), int(page.get("height"))
 
     layers = {shape: layer.get("id") for layer in page.findall(".//*[@id]") for shape in layer}
@@ -92,19 +92,27 @@ def check(browser, page):
         assert PAGE_MARGIN <= ink.top and ink.bottom <= height - PAGE_MARGIN, what
         if layer in LEAST_SPAN:
             column, row = cell_of(shape)
-            x, y = left + column * cell, top + row * cell
-            assert x < ink.left and ink.right < x + cell and y < ink.top and ink.bottom < y + cell, what
-            assert max(ink.right - ink.left, ink.bottom - ink.top) >= LEAST_SPAN[layer] * cell, what
+            x, y = left + (column + 1) * pitch, top + (row + 1) * pitch
+            assert x < ink.left and ink.right < x + pitch and y < ink.top and ink.bottom < y + pitch, what
+            assert max(ink.right - ink.left, ink.bottom - ink.top) >= LEAST_SPAN[layer] * pitch, what
 
     return set(layers.values())
 
 
 # The given box has to be darker than any other, and wider for its outline.
-def check_given(browser, page, at):
-    inks = measure(browser, page, list(page.find(".//*[@id='boxes']")))
-    given = inks.pop(at)
+def check_given_box(browser, page, column, row):
+    boxes = list(group(page, "boxes"))
+    inks = measure(browser, page, boxes)
+    given = inks.pop([cell_of(box) for box in boxes].index([column, row]))
     assert given.contrast >= max(ink.contrast for ink in inks) + LINE_CONTRAST, given
     assert given.right - given.left >= max(ink.right - ink.left for ink in inks) + 2, given
+
+
+def check_pages(browser, made, key_says):
+    assert key_says in "".join(made.key.itertext())
+    on_both = {"heading", "boxes", "grid", "numbers", "caption"}
+    assert check_shapes(browser, made.puzzle) == on_both | ({"arrows"} if made.given_line else set())
+    assert check_shapes(browser, made.key) == on_both | {"highlights", "arrows", "crosses"}
 
 
 browser = shutil.which("chromium") or shutil.which("chromium-browser") or shutil.which("google-chrome")
@@ -112,17 +120,10 @@ if not browser:
     pathlib.Path(os.environ["SKIP_FILE"]).write_text("there's no Chromium to draw the pages")
     sys.exit()
 
-command = [os.environ["PROGRAM"], "--size", str(SIDE), "--seed", str(SEED)]
-puzzle, key = (xml.parse(name).getroot() for name in subprocess.check_output(command, text=True).split())
-assert "their diagonal" in "".join(key.itertext())
-assert check(browser, puzzle) == {"heading", "boxes", "grid", "numbers", "caption"}
-assert check(browser, key) == {"heading", "boxes", "grid", "caption", *LEAST_SPAN}
+# Two numbers on a diagonal take the longest caption.
+check_pages(browser, make(6, "hard", seed=0), key_says="their diagonal")
 
-command = [os.environ["PROGRAM"], "--size", str(SIDE), "--seed", "11", "--given", "left3"]
-names = subprocess.check_output(command, text=True).splitlines()[1:]
-puzzle, key = (xml.parse(name).getroot() for name in names)
-assert "The given arrow" in "".join(key.itertext())
-assert check(browser, puzzle) == {"heading", "boxes", "grid", "numbers", "arrows", "caption"}
-assert check(browser, key) == {"heading", "boxes", "grid", "caption", *LEAST_SPAN}
-for page in [puzzle, key]:
-    check_given(browser, page, 2 * SIDE + 2)
+helped = make(6, "hard", seed=11, given="left3")
+check_pages(browser, helped, key_says="The given arrow")
+for page in [helped.puzzle, helped.key]:
+    check_given_box(browser, page, column=-1, row=2)  # That's left3.
