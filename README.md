@@ -1,20 +1,40 @@
 # Arrows Around the Edge
 
-Makes puzzles whose answers all go in the margin. Every box around a grid takes an arrow, aimed
-straight or diagonally inward, and each number tells how many arrows point through its square.
+This program makes puzzles for a magazine. The reader gets a grid with some numbers in it, and draws
+an arrow in every box around its edge, aimed straight or diagonally inward. Each number tells how many
+arrows point through its square, and only one set of arrows fits. Here is a puzzle, with its answer:
+
+      □ □ □ □ □              ↓ ↓ ↓ ↓ ↙
+    □ 3 . 2 . . □          ↘ 3 . 2 . . ←
+    □ . 2 . . 0 □          ↘ . 2 . . 0 ↙
+    □ . . 3 3 . □          → . . 3 3 . ←
+    □ 4 . . 2 . □          ↘ 4 . . 2 . ↙
+    □ . . 6 . . □          → . . 6 . . ←
+      □ □ □ □ □              ↑ ↑ ↖ ↖ ↖
 
 The program chooses the arrows, computes the counts, and erases every number that its solver can
 spare. It saves two SVG pages: the puzzle, and a key. The key shows the arrows, circles the numbers
-that give the first deduction, and marks the directions that they rule out. It can also check a grid
-that somebody typed, and draw the same pages for that.
+that give the first deduction, and marks the directions that they rule out. The program can also check
+a grid that somebody typed, and draw the same pages for that.
 
-## Running it
+## Making a puzzle
 
-    stet build                # writes tmp/main
-    tmp/main --out tmp/may    # a hard 6 × 6 puzzle with a random seed
-    tmp/main --size 8 --grade easy --seed 42 --out tmp/may
+Run `stet build`, which writes the program to `tmp/main`. This command then saves the puzzle above and
+its key in the folder `tmp/may`, and prints their names:
 
-The last one saves `arrows-8-easy-42.svg` and `arrows-8-easy-42-key.svg`, and prints those names.
+    $ tmp/main --size 5 --grade hard --seed 1 --out tmp/may
+    arrows-5-hard-1.svg
+    arrows-5-hard-1-key.svg
+
+With `--text`, it prints the puzzle instead:
+
+    $ tmp/main --size 5 --grade hard --seed 1 --text
+    # 5 hard 1
+    3 . 2 . .
+    . 2 . . 0
+    . . 3 3 .
+    4 . . 2 .
+    . . 6 . .
 
 | Option | Default | Meaning |
 |-|-|-|
@@ -23,17 +43,17 @@ The last one saves `arrows-8-easy-42.svg` and `arrows-8-easy-42-key.svg`, and pr
 | `--seed N` | random | The same size, grade and seed give the same puzzle. All three are printed on the page |
 | `-o`, `--out FOLDER` | `.` | Where to save. It's made if it's missing, and may be a link |
 | `--given BOX` | | Draw one box's arrow as an example, such as `top3`. It can't go with `--text` or `--check` |
-| `--text` | | Print the puzzle as text instead of saving it, under a line such as `# 6 hard 3` |
+| `--text` | | Print the puzzle as text instead of saving it |
 | `--check` | | Check a grid from standard input. It can't go with `--size`, `--grade`, `--seed` or `--text` |
 | `--name NAME` | | With `--check`, also save an easy or hard grid's pages |
 
 An easy and a hard puzzle have unrelated answers, whatever their seeds. The smallest grids have so few
 answers that two may still coincide by chance.
 
-It exits with 2 for a wrong option, or for one that takes a value and is given twice, and with 1 if it
-can't save. If it saves the pages but can't print their names, it exits with 101, or with 141 for a
-closed pipe. A hard grid of 12 takes about half a second, one of 20 a few seconds, and one of 30 up to
-two minutes.
+The program exits with 2 for a wrong option, or for one that takes a value and is given twice, and with
+1 if it can't save. If it saves the pages but can't print their names, it exits with 101, or with 141
+for a closed pipe. A hard grid of 12 takes about half a second, one of 20 a few seconds, and one of 30
+up to two minutes.
 
 ## Saving over earlier pages
 
@@ -46,13 +66,15 @@ is killed, it may leave a key with no puzzle, and a killed one may also leave hi
 
 ## Giving an arrow
 
-    tmp/main --seed 2 --given top3
+    $ tmp/main --seed 2 --given top3 --out tmp/may
+    top3: SE
+    arrows-6-hard-2-top3.svg
+    arrows-6-hard-2-top3-key.svg
 
-This prints `top3: SE`, and then saves the usual puzzle as `arrows-6-hard-2-top3.svg` and
-`arrows-6-hard-2-top3-key.svg`, with that arrow drawn in and a heavier outline on its box. A box is
-`top`, `bottom`, `left` or `right`, and then its place from 1 to the size, counted from left to right
-or from top to bottom. The key's first deduction starts from the given arrow, so it may differ from the
-plain key's.
+This saves the usual puzzle with one arrow drawn in, and a heavier outline on its box. A box is `top`,
+`bottom`, `left` or `right`, and then its place from 1 to the size, counted from left to right or from
+top to bottom. The key's first deduction starts from the given arrow, so it may differ from the plain
+key's.
 
 **Some boxes of a hard puzzle can't be given,** because one number at a time would then finish it, and it
 would no longer be hard. That's about 1 box in 20 at size 6, and more in smaller grids. Such a box is
@@ -61,8 +83,23 @@ one can take the box.
 
 ## Checking a grid
 
-    tmp/main --seed 2 --text > tmp/grid.txt
-    tmp/main --check --name may --out tmp/may < tmp/grid.txt
+Here is the first puzzle, typed with an extra 3 in its top row. The report says that it's still hard,
+gives its answer, and names three numbers that it could now do without, one at a time.
+
+    $ tmp/main --check <<END
+    3.23.
+    .2..0
+    ..33.
+    4..2.
+    ..6..
+    END
+    hard
+    top: S S S S SW
+    bottom: N N NW NW NW
+    left: SE SE E SE E
+    right: W SW W SW W
+    comparisons: 3
+    spare: r1c1 r1c4 r3c4
 
 A grid has one line for each row, and a digit or a `.` for each square. It's square, of size 2 to 30.
 Spaces, tabs, carriage returns, blank lines and lines that begin with `#` are ignored. So is one
@@ -93,92 +130,63 @@ hyphens, begins with a letter, and doesn't end in `-key`. Without a name, or wit
 file or folder is made. Input that isn't a grid exits with 2, and the message names the first line that
 has a wrong character or length.
 
-## How far it can be trusted
+## What is proved, and what is only tested
 
-**Proved,** for every puzzle that the maker returns, of any size from 2 to 30:
-- Every border box has one arrow, which points through at least one square.
-- Every number is exactly the count of arrows through its square, including zeros. No square has two.
-- No other set of arrows fits those numbers.
-- One number at a time finishes an easy grid.
-- One number at a time gets stuck on a hard grid: a box is still undecided, and no number by itself
-  rules out any arrow that's left. Comparing two numbers on a line does finish it.
-- No number can be spared: without any one of them, the grade's way of solving gets stuck.
-- There's a first deduction. It uses the first number, in reading order, that rules out an arrow by
-  itself. If no number does, it uses two on a line.
-- That deduction lists exactly the arrows that its numbers rule out before any is drawn. There's at
-  least one, and none is in the answer.
+The compiler **proves** these rules for every size from 2 to 30. A way of solving is "stuck" if a box
+is still undecided and it can't rule out another arrow. src/reasoning.stet defines that without the
+solver's code.
 
-On every run, the maker checks its grid with the solver, and starts again if it has to. It's proved
-that those checks can't be skipped, and that the solver neither gives up early nor uses more than the
-grade allows. src/reasoning.stet says what "stuck" means, without the solver's code.
+- **A puzzle has just one answer.** Every box has an arrow that points through a square, and every
+  number is exact. Pages are only saved for such a puzzle, whether it was made or typed.
+- **Its grade is right.** One number at a time finishes an easy grid. On a hard grid that gets stuck,
+  even with a given arrow, and comparing finishes it.
+- **A puzzle that we make has no spare number,** and checks as its own grade with its own arrows.
+- **A given arrow is the answer's** in the box that was asked for, and changes no number.
+- **There is a first deduction, and it's right.** It comes from the first number that shows anything,
+  or else from two on a line, and lists exactly the arrows that they rule out.
+- **A verdict is never wrong** about the grid that was read. Its answers fit, and its list of spare
+  numbers is exact. `undecided` is only given above size 8, where comparing gets stuck.
+- **The command never panics.** It makes no file or folder for `--text`, nor for `--check` unless the
+  grid has a name and is easy or hard.
 
-**Proved,** for a puzzle with a given arrow:
-- Its numbers and its answer are those of the plain puzzle, and the given arrow is the answer's in the
-  box that was asked for.
-- A hard grid stays hard: one number at a time gets stuck, even with that arrow drawn.
-- A box that would make a hard grid easy is refused, and no page is saved. That the command accepts
-  every other box is only tested.
-- The first deduction follows the same rules as above, with that arrow already drawn.
+The maker checks each grid with the proved solver, and starts again if it has to. Nothing proves that
+making or checking ever finishes, or that there's enough memory. "Spare" is judged by our way of
+comparing, so a cleverer solver might spare more.
 
-**Proved,** for the verdict on any grid, once it has been read:
-- With `easy`, one number at a time finishes the grid. With `hard`, that gets stuck and comparing
-  finishes it. Either way, the answer is the only one that fits.
-- The spare numbers are exactly those that could each go alone, with the grade's way of solving still
-  finishing the grid. They're in reading order.
-- With `needs guessing`, the answer is the only one that fits, and comparing gets stuck.
-- With `several answers`, the two differ, and both fit.
-- With `no answer`, no set of arrows fits.
-- `undecided` is only given above size 8, and only if comparing gets stuck.
-- Every puzzle that the maker returns checks as its own grade, with its own arrows and no spare number.
-- Pages are only saved for a grid with exactly one answer. `--check` only saves or makes a folder if it
-  has a name and the verdict is `easy` or `hard`, and `--text` never does.
+The rest is **only tested:**
 
-It's also proved that the command never panics, whatever its options and its input are.
+- **Input and output.** Tests cover the options, exit codes, names of boxes, typed grids and reports,
+  and that `--given` accepts every box that it should.
+- **The pages.** Tests read the numbers, arrows, circles, crosses and captions back from the SVG, and
+  follow the arrows. That also checks the table of eight directions, which the proofs trust. If the
+  machine has Chromium, a script checks that every shape shows in black and white and stays in place.
+- **The order of steps.** On grids of up to 5, a separate, plain model agrees about which pair comes
+  first and about `comparisons:`. It also checks those verdicts, and our puzzles of up to 7.
+- **Seeds.** A sample of pages is held byte for byte, and easy and hard answers of size 6 are no more
+  alike than chance makes them.
+- **Saving.** A puzzle keeps its own key through simulated kills, power cuts, disk errors and races,
+  and when the built program is blocked, killed or raced on a real disk.
+- **Time.** Scripts allow ten seconds to check each awkward grid of 8, and a minute for one of 30.
 
-**Where the proofs stop:**
-- They cover the puzzle, its first deduction and the verdict, but not what goes in or comes out:
-  reading the options, a box's name or a typed grid, printing text, and drawing or saving the pages.
-- They don't say that making or checking a grid ever finishes, or that there's enough memory for it.
-- Comparing two numbers only asks whether their difference is too high or too low to reach. A cleverer
-  solver might spare more numbers, and so might erasing in another order.
-- They don't say which pair gives the first deduction, if several could, or cover `comparisons:`.
-- They take the eight directions from a table, which is only tested.
-
-**Only tested:**
-- On generated grids of 2 to 7, a separate, plain model agrees about the one answer, the grade, the
-  numbers that can't be spared and the arrows that the solver leaves.
-- On those grids, the pages show the numbers, arrows, circles and crosses that were made, and the
-  caption names the circled numbers. The tests read them back from the SVG, and take each arrow's
-  direction from its outline. On grids of 20, a script follows the arrows by their rotation.
-- On those grids, a given arrow is the only one on the puzzle's page and matches the key's, only its box
-  is heavier, and the model agrees about which boxes are refused. A script gives one on a grid of 30.
-- The board fits its page, on grids of 2 to 9 and of 20.
-- A script draws two default puzzles and their keys in Chromium, one with a given arrow. Every shape has
-  to show in black and white, every mark has to stay in its square or box, and the text has to fit the
-  page. It's skipped if there's no Chromium, and it only tries the fonts that the machine has.
-- Easy and hard answers of size 6 are no more alike than chance makes them, with seeds that are equal,
-  adjacent or far apart. For generated seeds, no hard puzzle starts from the easy one's random numbers.
-- A seed repeats its puzzle. A script holds the pages of a sample of easy and hard puzzles, of sizes 2
-  to 30, to what they were byte for byte.
-- The command's options, files and exit codes. A script checks that the pages land where the folder's
-  name leads, through links too.
-- A saved puzzle has its own key. A simulation tries kills, power cuts, a failing disk and up to three
-  saves at once. A script blocks, kills and races the built program.
-- The maker's search ends, and so does the search for a seed that can take a given box.
-- On generated grids of 2 to 5, the model takes the same steps, and agrees about the verdict, the
-  comparisons and the spare numbers. It also takes the same first step from a given arrow.
-- A grid of any size reads back as it was written, and a wrong line is named.
-- A typed grid's pages show all of its numbers. Those of a retyped puzzle of 5 differ from its own only
-  in the name.
-- A ring of numbers with one slip has no answer, wherever it lies in a grid of 8.
-- A script gives the checker rings, symmetrical patterns and other awkward grids. It allows ten seconds
-  for a grid of 8 and a minute for one of 30, and follows the arrows of every answer that's printed.
+To run the proofs and the tests, use `stet prove` and `stet test --scripts`.
 
 ## The code
 
-In src/, `board` has the geometry and `clues` says what fits. `solver` makes deductions, `maker` uses
-it to build a puzzle, `svg` draws the pages, and `main` is the command. `reasoning` defines what the
-numbers can show, and `proofs/solver` has the lemmas that tie the solver to that. `typed` reads and
-writes a grid as text, `checker` gives it a verdict, with `search` for trial and error, and `report`
-words that. If a small grid's search runs long, `balance` tests all the numbers at once before each
-guess. `place` reads a box's name, and `saving` puts the two pages on the disk together.
+Each module in src/ uses only those in its own row or above.
+
+| Modules | What they do |
+|-|-|
+| `board`, `clues`, `place`, `typed` | They define the geometry, what fits, a box's name, and a grid as text. |
+| `reasoning` | It defines what the numbers can show. The claims judge the solver by its terms. |
+| `narrowing`, `solver` | One rules out arrows by a number or a pair, and the other repeats that to solve a grid. |
+| `given_arrow`, `explainer` | One starts from a given arrow, and the other finds the first deduction and the later steps. |
+| `search`, `balance` | One uses trial and error where the solver is stuck. If that runs long on a small grid, the other tests all the numbers before each guess. |
+| `puzzles` | It holds `Puzzle` and `Grade`, with the rules that every puzzle keeps. |
+| `maker`, `checker` | One makes a puzzle, and the other gives a typed grid its verdict. |
+| `svg`, `report`, `saving` | They draw the pages, word what's printed, and name and save the files. |
+| `main` | It reads the options and runs the command. |
+
+The lemmas are in src/proofs/. A module's tests are in the .tests file of its name, and those of the
+whole command are in `main.tests`, `main_check.tests` and `saving.tests`. They share `model.tests`, the
+plain model, `sketch.tests`, which gives them grids, and `reading.tests`, which reads a page back. The
+scripts in test/ run the built program, and share `grids.py` and `pages.py`.
