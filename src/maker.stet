@@ -14,6 +14,8 @@ pub fn make(side: Side, grade: Grade, seed: u64) -> Puzzle {
   loop {
     answer = choose_arrows(side, grade.method, edit rng)
     printed = erase_spare(side, clues.count_all(side, answer), grade.method, edit rng)
+
+    // Erasing numbers has lost neither the answer nor the way to it.
     prove fits(side, printed, answer) and not gets_stuck(side, printed, grade.method)
     prove clues.has_answer(side, printed)
     if grade is :easy or not solver.solves(side, printed, :one_at_a_time) {
